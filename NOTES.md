@@ -1,0 +1,19 @@
+# Notes
+
+## Open questions about the spec
+- **What is saturation's allowed range?** The spec doesn't say. It's 0 to 4 here.
+- **Can two shots of one group have different values?** Every trim goes to a whole group, and the spec gives no other way to change a look. So here they can't: a shot shows its group's look, even if it joined late.
+- **What is "the day"?** Here it's one data folder, so a night shoot can run past midnight. Start each shooting day on a new folder.
+- **Who may trim?** The spec has no sign-in, so anyone who can reach the port may, even a monitor.
+- **May a power be exactly zero?** The spec says "at least zero", so it may, and it's exported as it is. ASC CDL asks for a power above zero, so a grading suite may refuse such a look.
+
+## Rules that must always hold
+1. I never see two shots of one group at different look versions, in a reply, an update or an export.
+2. Each trim that's accepted raises its group's version by exactly one, and nothing else moves it.
+3. A trim made from a stale version changes nothing, and I'm told the current version. So I never overwrite a look that I haven't seen.
+4. No slope or power is ever below zero, and the saturation never leaves its range.
+5. A trim that was confirmed is never lost, and a monitor never shows one that could be.
+6. A subscribed monitor always ends up on its group's latest look, and a stuck one holds nobody up.
+7. The export has every shot, with exactly the values that the monitors show.
+
+## Other rules
