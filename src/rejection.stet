@@ -1,0 +1,19 @@
+import ./names { Name }
+
+// Why a request was refused. A request that's refused changes nothing.
+pub type Rejection =
+  | unknown                         // There's no such command.
+  | args                            // It has the wrong number of arguments.
+  | bad_name                        // A name is too long, or has a character that isn't allowed.
+  | taken(shot: Name, group: Name)  // The shot is in another group.
+  | full                            // It would pass one of the server's quotas.
+
+pub fn Rejection.reply(self) -> Text {
+  match self {
+    :unknown => "ERR unknown\n"
+    :args => "ERR args\n"
+    :bad_name => "ERR bad_name\n"
+    :taken(shot, group) => "ERR taken {shot} {group}\n"
+    :full => "ERR full\n"
+  }
+}
