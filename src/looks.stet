@@ -21,11 +21,18 @@ Cdl is vector
 pub type TrimKind = set | nudge
 pub data Trim { kind: TrimKind, values: Cdl }
 
+// **Bounds.** No slope or power is below zero, the saturation is in its range, and nothing is NaN.
+// `must not panic` has this proved of every Look that's made, and it's tested of each that's
+// loaded.
 pub type Look { pub readonly values: Cdl }
-  // **Bounds.** No slope or power is below zero, and the saturation is in its range.
-  claim @values.red.slope >= 0.0 and @values.green.slope >= 0.0 and @values.blue.slope >= 0.0
-  claim @values.red.power >= 0.0 and @values.green.power >= 0.0 and @values.blue.power >= 0.0
-  claim 0.0 <= @values.saturation <= 4.0
+  where is_bounded(values.red)
+    and is_bounded(values.green)
+    and is_bounded(values.blue)
+    and 0.0 <= values.saturation <= 4.0
+
+fn is_bounded(channel: Channel) -> Bool {
+  channel.slope >= 0.0 and channel.power >= 0.0 and not channel.offset.is_nan()
+}
 
 pub Look is store.Row
 

@@ -14,12 +14,25 @@ fn send(connection: Str, request: Str) -> Text {
   write_bytes(connection, "{request}\n", 10s).bytes().utf8_lossy().trim_suffix("\n")
 }
 
+const neutral =
+  "1.000000 1.000000 1.000000 0.000000 0.000000 0.000000 1.000000 1.000000 1.000000 1.000000"
+
 // ## Shots and groups
+
+test "a monitor gets the shots that it asks for, in its own order" {
+  with_server(() => {
+    expect send("dit", "ADD sc12 12A 12B") == "OK 0"
+    expect send("dit", "ADD sc13 13A") == "OK 0"
+    expect send("monitor", "GET 13A 12B") == "OK 2\n13A sc13 0 {neutral}\n12B sc12 0 {neutral}"
+    expect send("monitor", "GET 12A 12a") == "ERR no_shot 12a"
+    expect send("monitor", "GET") == "ERR args"
+  })
+}
 
 test "a shot is in one group, even after a power failure" {
   with_server(() => {
-    expect send("dit", "ADD sc12 12A 12B") == "OK"
-    expect send("dit", "ADD sc12 12B 12C 12C") == "OK"
+    expect send("dit", "ADD sc12 12A 12B") == "OK 0"
+    expect send("dit", "ADD sc12 12B 12C 12C") == "OK 0"
 
     power_loss()
     start([])
@@ -29,16 +42,16 @@ test "a shot is in one group, even after a power failure" {
 
 test "an ADD that's refused partway adds nothing" {
   with_server(() => {
-    expect send("dit", "ADD sc12 12A") == "OK"
+    expect send("dit", "ADD sc12 12A") == "OK 0"
     expect send("dit", "ADD sc13 13A 12A") == "ERR taken 12A sc12"
-    expect send("dit", "ADD sc14 13A") == "OK"
+    expect send("dit", "ADD sc14 13A") == "OK 0"
   })
 }
 
 test "when two groups ask for one shot at once, only one gets it" {
   with_server(() => {
     replies = simulate(only: [], () => tasks.map(["a", "b"], name => send(name, "ADD {name} 12A")))
-    expect replies == ["OK", "ERR taken 12A a"] or replies == ["ERR taken 12A b", "OK"]
+    expect replies == ["OK 0", "ERR taken 12A a"] or replies == ["ERR taken 12A b", "OK 0"]
   })
 }
 
@@ -52,7 +65,7 @@ test "a bad argument keeps the connection, and a line that isn't a command close
     reply = write_bytes("client", "HELLO\nADD sc12 12A\n", 1s)
     expect reply.bytes() == "ERR unknown\n"
     expect reply.is_closed()
-    expect send("other", "ADD sc13 12A") == "OK"
+    expect send("other", "ADD sc13 12A") == "OK 0"
   })
 }
 
@@ -66,7 +79,7 @@ test "a line that's too long closes the connection" {
 
 test "a shutdown doesn't wait for an idle client" {
   with_server(() => {
-    expect send("dit", "ADD sc12 12A") == "OK"
+    expect send("dit", "ADD sc12 12A") == "OK 0"
     since = checkpoint()
     send_sigterm()
     expect since.exit_codes() == [0]

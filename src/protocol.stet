@@ -7,13 +7,14 @@ import ./state { max_shots_per_group }
 const max_shots_per_request = max_shots_per_group
 pub const max_line_size = (max_shots_per_request + 2) * (max_name_size + 1)
 
-pub type Request = add(group: Name, shots: List<Name>)
+pub type Request = add(group: Name, shots: List<Name>) | get(shots: List<Name>)
 
 pub fn parse(line: [u8]) -> Request {
   words = (line.utf8() else fail Rejection.unknown).words().list()
   match words[..] {
     ["ADD", group, _, ..] => :add(parse_name(group), parse_shots(words[2..]))
-    ["ADD", ..] => fail Rejection.args
+    ["GET", _, ..] => :get(parse_shots(words[1..]))
+    ["ADD" | "GET", ..] => fail Rejection.args
     else => fail Rejection.unknown
   }
 }

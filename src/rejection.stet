@@ -5,6 +5,7 @@ pub type Rejection =
   | unknown                         // There's no such command.
   | args                            // It has the wrong number of arguments.
   | bad_name                        // A name is too long, or has a character that isn't allowed.
+  | no_shot(shot: Name)             // There's no such shot.
   | taken(shot: Name, group: Name)  // The shot is in another group.
   | full                            // It would pass one of the server's quotas.
 
@@ -13,6 +14,7 @@ pub fn Rejection.reply(self) -> Text {
     :unknown => "ERR unknown\n"
     :args => "ERR args\n"
     :bad_name => "ERR bad_name\n"
+    :no_shot(shot) => "ERR no_shot {shot}\n"
     :taken(shot, group) => "ERR taken {shot} {group}\n"
     :full => "ERR full\n"
   }

@@ -2,9 +2,12 @@
 // which is discarded if the change fails.
 import server/saved_state
 import server/store
+import ./groups { Group, Version }
+import ./looks { Look }
 import ./names { Name }
 import ./rejection { Rejection }
 
+const max_groups = 10_000
 pub const max_shots = 10_000
 pub const max_shots_per_group = 1_000
 
@@ -16,6 +19,7 @@ ShotIndexes is store.Indexes<Name, Shot> {
 }
 
 pub type State {
+  groups: store.Table<Name, Group> = store.Table(max_rows: max_groups),
   shots: store.Table<Name, Shot, store.InMemory, ShotIndexes> = store.Table(max_rows: max_shots),
 }
 
@@ -27,10 +31,17 @@ pub State is saved_state.Stored {
   fn rules(_before: State, _after: State, edit _tx: saved_state.Tx) {}
 }
 
+// ## Shots and groups
+
 pub fn State.count_shots_in(self, group: Name) -> Int { @shots.count_by(it => it.group, group) }
 
-// Puts shots in a group. It's safe to repeat, since a shot that's already there is left alone.
-pub fn State.add_shots(edit self, group: Name, shots: [Name]) {
+// Puts shots in a group, which is created if it's new, and returns the group's version. It's safe
+// to repeat, since a shot that's already there is left alone.
+pub fn State.add_shots(edit self, group: Name, shots: [Name]) -> Version {
+  if not @groups.has(group) and @groups.size() >= max_groups { fail Rejection.full }
+  row = @groups.get(group) else Group.new()
+  @groups.put(group, row)
+
   for name in shots {
     if @shots.get(name) is some(shot) {
       if shot.group != group { fail Rejection.taken(name, shot.group) }
@@ -43,4 +54,49 @@ pub fn State.add_shots(edit self, group: Name, shots: [Name]) {
 
     @shots.insert(name, Shot { group })
   }
+
+  row.version
+}
+
+// ## Reading looks
+
+// What a client is shown of one shot.
+pub data ShotLook { shot: Name, group: Name, version: Version, look: Look }
+
+// Every look that a client is shown of a shot comes from here. Make one call for a whole reply.
+pub fn State.looks_of(self, shots: [Name]) -> List<ShotLook> {
+  // **Never mixed.** Two shots of one group have the same version and the same look.
+  claim if succeeds {
+    every a in result {
+      every b in result {
+        if a.group == b.group { a.version == b.version and identical(a.look, b.look) }
+      }
+    }
+  }
+
+  // It answers for just the shots that were asked for, each with its own group's current look.
+  claim succeeds == every shot in shots { @shots.row(shot) is not none }
+  claim if succeeds {
+    result.size == shots.size
+      and every i in 0..shots.size { result[i].shot == shots[i] and @is_current(result[i]) }
+  }
+
+  shots.map(name => @look_of(name))
+}
+
+fn State.look_of(self, name: Name) -> ShotLook {
+  claim succeeds == (@shots.row(name) is not none)
+  claim if succeeds { result.shot == name and @is_current(result) }
+
+  shot = @shots.get(name) else fail Rejection.no_shot(name)
+  group = @groups.get(shot.group) else panic("a shot's group is never removed")
+  ShotLook { shot: name, group: shot.group, version: group.version, look: group.look }
+}
+
+spec fn State.is_current(self, shown: ShotLook) -> Bool {
+  @shots.row(shown.shot) is some(shot)
+    and shot.group == shown.group
+    and @groups.row(shown.group) is some(group)
+    and group.version == shown.version
+    and identical(group.look, shown.look)
 }

@@ -5,6 +5,7 @@ import server/listener
 import server/rules
 import ./protocol { Request }
 import ./rejection { Rejection }
+import ./replies
 import ./state { database }
 
 pub const options: listener.Options = listener.Options {
@@ -20,11 +21,12 @@ pub fn handle_connection(edit connection: listener.Connection) {
   loop {
     connection.mark_idle()  // A shutdown doesn't wait for a connection that is between requests.
     line = connection.read_line(protocol.max_line_size)
-    reply = respond(protocol.parse(line)) catch e {
+    reply = respond(edit connection, protocol.parse(line)) catch e {
       match e {
         // The client may be speaking another protocol, so its later lines mustn't run as commands.
         Rejection(:unknown) => return connection.send(Rejection.unknown.reply())
         Rejection(reason) => reason.reply()
+        listener.EndReason(reason) => fail reason
         error.Error(failure) => {
           Log.line("can't save a change: {failure}")
           if failure.had_no_effect() { "ERR not_saved\n" } else { "ERR maybe_saved\n" }
@@ -36,11 +38,15 @@ pub fn handle_connection(edit connection: listener.Connection) {
   }
 }
 
-fn respond(request: Request) -> Text {
+fn respond(edit connection: listener.Connection, request: Request) -> Text {
   match request {
     :add(group, shots) => {
-      database.change(rules.no_caller(), (state, _) => state.add_shots(group, shots))
-      "OK\n"
+      version = database.change(rules.no_caller(), (state, _) => state.add_shots(group, shots))
+      "OK {version}\n"
+    }
+    :get(shots) => {
+      connection.reserve_memory(shots.size * replies.memory_per_line)
+      replies.shot_listing("OK", database.state().looks_of(shots))
     }
   }
 }

@@ -21,7 +21,7 @@ expect_reply() {
 }
 
 start_server
-expect_reply 'ADD sc12 12A 12B' 'OK'
+expect_reply 'ADD sc12 12A 12B' 'OK 0'
 
 kill -9 "$pid"
 wait "$pid" 2> /dev/null || true
