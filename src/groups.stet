@@ -1,7 +1,8 @@
 // One group's look and version. They're kept once for the group, and not once for each shot, so
 // there's no moment at which only some of its shots have been updated.
 import server/store
-import ./looks { Look }
+import ./looks { Look, Trim }
+import ./rejection { Rejection }
 
 pub type Version = Int where it >= 0
 
@@ -10,3 +11,20 @@ pub type Group { pub readonly look: Look, pub readonly version: Version }
 pub Group is store.Row
 
 pub fn Group.new() -> Group { Group { look: Look.neutral(), version: 0 } }
+
+// `seen` is the version that the colorist was looking at.
+pub fn Group.apply(edit self, seen: Version, trim: Trim) {
+  // **Versions.** An accepted trim is applied once, and raises the version by exactly one.
+  claim if succeeds {
+    @version == old @version + 1 and identical(some(@look), (old @look).trimmed(trim))
+  }
+
+  // **Stale trims.** A trim from any other version is refused with the current one.
+  claim if seen != old @version { fails Rejection(:stale(current)) and current == @version }
+  claim succeeds == (seen == old @version and (old @look).trimmed(trim) is not none)
+  claim if fails { identical(self, old self) }
+
+  if seen != @version { fail Rejection.stale(@version) }
+  @look = @look.trimmed(trim) else fail Rejection.range
+  @version += 1
+}

@@ -1,6 +1,6 @@
 // These tests run the real main on a simulated network, disk and clock.
 import tasks
-import server/scenarios { checkpoint, power_loss, send_sigterm, start, write_bytes }
+import server/scenarios { checkpoint, power_loss, send_sigterm, set_disk_fault, start, write_bytes }
 
 with scenarios
 
@@ -52,6 +52,106 @@ test "when two groups ask for one shot at once, only one gets it" {
   with_server(() => {
     replies = simulate(only: [], () => tasks.map(["a", "b"], name => send(name, "ADD {name} 12A")))
     expect replies == ["OK 0", "ERR taken 12A a"] or replies == ["ERR taken 12A b", "OK 0"]
+  })
+}
+
+// ## Trims
+
+// A nudge of just the red slope, and the neutral look with that slope changed.
+fn nudge_red(group: Str, seen: Int, change: Str) -> Text {
+  "NUDGE {group} {seen} {change} 0 0 0 0 0 0 0 0 0"
+}
+
+fn with_red(slope: Str) -> Text { "{slope}{neutral.trim_prefix("1.000000")}" }
+
+test "a trim reaches every shot of its group, even one that joins later, and no others" {
+  with_server(() => {
+    for request in ["ADD sc12 12A 12B", "ADD sc13 13A"] { expect send("dit", request) == "OK 0" }
+    expect send("colorist", "SET sc12 0 1.1 1.2 1.3 -.1 -.2 -.3 0.7 0.8 0.9 1.5") == "OK 1"
+    expect send("colorist", "NUDGE sc12 1 -2 0 +1e-2 0 0 0 0 -1 0 9") == "OK 2"
+    expect send("dit", "ADD sc12 12C") == "OK 2"
+
+    look =
+      "0.000000 1.200000 1.310000 -0.100000 -0.200000 -0.300000 0.700000 0.000000 0.900000 4.000000"
+    expect send("monitor", "GET 12A 13A 12B 12C").lines() == [
+      "OK 4",
+      "12A sc12 2 {look}",
+      "13A sc13 0 {neutral}",
+      "12B sc12 2 {look}",
+      "12C sc12 2 {look}",
+    ]
+  })
+}
+
+test "a trim that's refused changes nothing" {
+  with_server(() => {
+    expect send("dit", "ADD sc12 12A") == "OK 0"
+    expect send("ann", nudge_red("sc12", 0, "0.25")) == "OK 1"
+
+    expect send("bo", nudge_red("sc12", 0, "0.5")) == "ERR stale 1"
+    expect send("bo", "SET sc12 0 {neutral}") == "ERR stale 1"
+    expect send("bo", nudge_red("sc12", 2, "0.5")) == "ERR stale 1"
+    expect send("bo", nudge_red("sc99", 1, "0.5")) == "ERR no_group sc99"
+    expect send("bo", "SET sc12 1 {with_red("-0.1")}") == "ERR range"
+    expect send("bo", nudge_red("sc12", 1, "1e308")) == "ERR range"
+    for number in ["nan", "inf", "1e999", "0,5"] {
+      expect send("bo", nudge_red("sc12", 1, number)) == "ERR bad_number"
+    }
+
+    for version in ["-1", "1.0", "18446744073709551617"] {
+      expect send("bo", "SET sc12 {version} {neutral}") == "ERR bad_number"
+    }
+
+    for request in ["SET sc12", "SET sc12 1 1 1 1", "SET sc12 1 {neutral} 1"] {
+      expect send("bo", request) == "ERR args"
+    }
+
+    expect send("bo", "GET 12A") == "OK 1\n12A sc12 1 {with_red("1.250000")}"
+  })
+}
+
+test "when two colorists trim one version at once, one is told to redo it" {
+  with_server(() => {
+    expect send("dit", "ADD sc12 12A") == "OK 0"
+    replies = simulate(
+      only: [],
+      () => tasks.map(["0.1", "0.2"], change => send(change, nudge_red("sc12", 0, change))),
+    )
+    expect replies.sorted() == ["ERR stale 1", "OK 1"]
+
+    slope = if replies[0] == "OK 1" { "1.100000" } else { "1.200000" }
+    expect send("monitor", "GET 12A") == "OK 1\n12A sc12 1 {with_red(slope)}"
+  })
+}
+
+test "a trim that can't be saved is never shown" {
+  with_server(() => {
+    expect send("dit", "ADD sc12 12A") == "OK 0"
+    set_disk_fault(:full)
+    expect send("colorist", nudge_red("sc12", 0, "0.5")) == "ERR not_saved"
+    expect send("monitor", "GET 12A") == "OK 1\n12A sc12 0 {neutral}"
+
+    set_disk_fault(:ok)
+    expect send("colorist", nudge_red("sc12", 0, "0.5")) == "OK 1"
+  })
+}
+
+// This runs many times, with a crash, a power loss or a bad disk at each write and sync in turn.
+test "whatever fails, a trim lands whole or not at all, and sending it again is safe" {
+  with_server(() => {
+    expect send("dit", "ADD sc12 12A 12B") == "OK 0"
+    reply = simulate(() => send("colorist", nudge_red("sc12", 0, "0.5")))
+
+    trimmed = "OK 2\n12A sc12 1 {with_red("1.500000")}\n12B sc12 1 {with_red("1.500000")}"
+    shown = send("monitor", "GET 12A 12B")
+    was_saved = shown == trimmed
+    expect was_saved or shown == "OK 2\n12A sc12 0 {neutral}\n12B sc12 0 {neutral}"
+    if reply == "OK 1" { expect was_saved }
+    if reply == "ERR not_saved" { expect not was_saved }
+
+    expect send("again", nudge_red("sc12", 0, "0.5"))
+      == if was_saved { "ERR stale 1" } else { "OK 1" }
+    expect send("monitor", "GET 12A 12B") == trimmed
   })
 }
 

@@ -1,4 +1,6 @@
 // Parses a line into a request. README.md lists the commands.
+import ./groups { Version }
+import ./looks { Cdl, Trim, TrimKind }
 import ./names { Name, max_name_size }
 import ./rejection { Rejection }
 import ./state { max_shots_per_group }
@@ -7,14 +9,19 @@ import ./state { max_shots_per_group }
 const max_shots_per_request = max_shots_per_group
 pub const max_line_size = (max_shots_per_request + 2) * (max_name_size + 1)
 
-pub type Request = add(group: Name, shots: List<Name>) | get(shots: List<Name>)
+pub type Request =
+  | add(group: Name, shots: List<Name>)
+  | get(shots: List<Name>)
+  | trim(group: Name, seen: Version, trim: Trim)
 
 pub fn parse(line: [u8]) -> Request {
   words = (line.utf8() else fail Rejection.unknown).words().list()
   match words[..] {
     ["ADD", group, _, ..] => :add(parse_name(group), parse_shots(words[2..]))
     ["GET", _, ..] => :get(parse_shots(words[1..]))
-    ["ADD" | "GET", ..] => fail Rejection.args
+    ["SET", group, seen, ..] => parse_trim(:set, group, seen, words[3..])
+    ["NUDGE", group, seen, ..] => parse_trim(:nudge, group, seen, words[3..])
+    ["ADD" | "GET" | "SET" | "NUDGE", ..] => fail Rejection.args
     else => fail Rejection.unknown
   }
 }
@@ -24,4 +31,15 @@ fn parse_name(word: Str) -> Name { Name.of(word) else fail Rejection.bad_name }
 fn parse_shots(words: [Str]) -> List<Name> {
   if words.size > max_shots_per_request { fail Rejection.args }
   words.map(word => parse_name(word))
+}
+
+fn parse_version(word: Str) -> Version {
+  Version.of(word.parse_digits(10) else fail Rejection.bad_number) else fail Rejection.bad_number
+}
+
+fn parse_trim(kind: TrimKind, group: Str, seen: Str, words: [Str]) -> Request {
+  var numbers = [0.0; 10]
+  if words.size != numbers.size { fail Rejection.args }
+  for at, word in words { numbers[at] = word.to_float() else fail Rejection.bad_number }
+  :trim(parse_name(group), parse_version(seen), Trim { kind, values: Cdl.from_numbers(numbers) })
 }

@@ -3,7 +3,7 @@
 import server/saved_state
 import server/store
 import ./groups { Group, Version }
-import ./looks { Look }
+import ./looks { Look, Trim }
 import ./names { Name }
 import ./rejection { Rejection }
 
@@ -28,10 +28,25 @@ pub State is store.Tables
 pub const database = saved_state.Database<State>.new()
 
 pub State is saved_state.Stored {
-  fn rules(_before: State, _after: State, edit _tx: saved_state.Tx) {}
+  // This runs after every change, and nothing is saved if a rule is broken.
+  fn rules(before: State, after: State, edit tx: saved_state.Tx) {
+    versions_step = after.groups.all_changes(before.groups, (_, was, now) => match (was, now) {
+      (none, some(group)) => group.version == 0
+      (some(old_group), some(group)) => group.version == old_group.version + 1
+        or (group.version == old_group.version and group.look == old_group.look)
+      (_, none) => false
+    })
+
+    kept_versions = tx.keeps_rule("a version never skips, goes back or is reused", versions_step)
+    proved require kept_versions
+  }
 }
 
 // ## Shots and groups
+
+pub fn State.group(self, name: Name) -> Group {
+  @groups.get(name) else fail Rejection.no_group(name)
+}
 
 pub fn State.count_shots_in(self, group: Name) -> Int { @shots.count_by(it => it.group, group) }
 
@@ -56,6 +71,22 @@ pub fn State.add_shots(edit self, group: Name, shots: [Name]) -> Version {
   }
 
   row.version
+}
+
+// ## Trims
+
+// Returns the group's new version.
+pub fn State.trim(edit self, name: Name, seen: Version, trim: Trim) -> Version {
+  // Nobody overwrites a look that they haven't seen, in this group or in any other.
+  claim if succeeds { (old @groups).row(name)?.version == seen }
+  claim if succeeds { result == seen + 1 and @groups.row(name)?.version == result }
+  claim if succeeds { @groups.differs_only_at(old @groups, name) }
+  claim if fails { identical(self, old self) }
+
+  var group = @group(name)
+  group.apply(seen, trim)
+  @groups.put(name, group)
+  group.version
 }
 
 // ## Reading looks

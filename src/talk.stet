@@ -44,6 +44,10 @@ fn respond(edit connection: listener.Connection, request: Request) -> Text {
       version = database.change(rules.no_caller(), (state, _) => state.add_shots(group, shots))
       "OK {version}\n"
     }
+    :trim(group, seen, trim) => {
+      version = database.change(rules.no_caller(), (state, _) => state.trim(group, seen, trim))
+      "OK {version}\n"
+    }
     :get(shots) => {
       connection.reserve_memory(shots.size * replies.memory_per_line)
       replies.shot_listing("OK", database.state().looks_of(shots))

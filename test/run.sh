@@ -22,11 +22,15 @@ expect_reply() {
 
 start_server
 expect_reply 'ADD sc12 12A 12B' 'OK 0'
+expect_reply 'NUDGE sc12 0 0.1 0 0 0 0 -0.02 0 -5 0 0.5' 'OK 1'
 
 kill -9 "$pid"
 wait "$pid" 2> /dev/null || true
 start_server
 expect_reply 'ADD sc13 12B' 'ERR taken 12B sc12'
+expect_reply 'SET sc12 0 1 1 1 0 0 0 1 1 1 1' 'ERR stale 1'
+look='1.100000 1.000000 1.000000 0.000000 0.000000 -0.020000 1.000000 0.000000 1.000000 1.500000'
+expect_reply 'GET 12A 12B' 'OK 2' "12A sc12 1 $look" "12B sc12 1 $look"
 
 kill "$pid"
 wait "$pid" || { echo "it didn't exit cleanly on SIGTERM"; exit 1; }
