@@ -6,11 +6,16 @@ import ./rejection { Rejection }
 
 pub type Version = Int where it >= 0
 
-pub type Group { pub readonly look: Look, pub readonly version: Version }
+pub type Group { pub readonly look: Look, pub readonly version: Version, shot_changes: Int }
 
 pub Group is store.Row
 
-pub fn Group.new() -> Group { Group { look: Look.neutral(), version: 0 } }
+pub fn Group.new() -> Group { Group { look: Look.neutral(), version: 0, shot_changes: 0 } }
+
+// This rises whenever subscribers need an update, which is for a trim or a change to the shots.
+pub fn Group.revision(self) -> Int { @version + @shot_changes }
+
+pub fn Group.note_shot_change(edit self) { @shot_changes += 1 }
 
 // `seen` is the version that the colorist was looking at.
 pub fn Group.apply(edit self, seen: Version, trim: Trim) {

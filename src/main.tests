@@ -1,6 +1,8 @@
 // These tests run the real main on a simulated network, disk and clock.
 import tasks
-import server/scenarios { checkpoint, power_loss, send_sigterm, set_disk_fault, start, write_bytes }
+import server/scenarios {
+  checkpoint, power_loss, send_sigterm, set_disk_fault, start, wait, write_bytes,
+}
 
 with scenarios
 
@@ -12,6 +14,11 @@ fn with_server(scenario: fn()) {
 // newline.
 fn send(connection: Str, request: Str) -> Text {
   write_bytes(connection, "{request}\n", 10s).bytes().utf8_lossy().trim_suffix("\n")
+}
+
+// Returns what has been pushed to the named connection, or is within a second.
+fn receive(connection: Str) -> Text {
+  write_bytes(connection, [], 1s).bytes().utf8_lossy().trim_suffix("\n")
 }
 
 const neutral =
@@ -155,6 +162,91 @@ test "whatever fails, a trim lands whole or not at all, and sending it again is 
   })
 }
 
+// ## Subscriptions
+
+// The update for a group whose look is neutral but for its red slope.
+fn update(group: Str, version: Int, red: Str, shots: [Str]) -> Text {
+  lines = shots.map(shot => "\n{shot} {group} {version} {with_red(red)}")
+  "UPDATE {group} {version} {shots.size}{lines.join("")}"
+}
+
+test "a subscriber is sent its group at once, and again for each trim or new shot" {
+  with_server(() => {
+    for request in ["ADD sc12 12B", "ADD sc13 13A"] { expect send("dit", request) == "OK 0" }
+    expect send("monitor", "SUBSCRIBE sc99") == "ERR no_group sc99"
+    expect send("monitor", "SUBSCRIBE sc12") == "OK\n{update("sc12", 0, "1.000000", ["12B"])}"
+
+    expect send("colorist", nudge_red("sc12", 0, "0.5")) == "OK 1"
+    expect receive("monitor") == update("sc12", 1, "1.500000", ["12B"])
+    expect send("dit", "ADD sc12 12A") == "OK 1"
+    expect receive("monitor") == update("sc12", 1, "1.500000", ["12A", "12B"])
+
+    // None of these changes the group.
+    expect send("dit", "ADD sc12 12A") == "OK 1"
+    expect send("colorist", nudge_red("sc12", 0, "0.5")) == "ERR stale 1"
+    expect send("colorist", nudge_red("sc13", 0, "0.5")) == "OK 1"
+    expect receive("monitor") == ""
+  })
+}
+
+test "a colorist can follow several groups while trimming, and stop following one" {
+  with_server(() => {
+    for group in ["a", "b"] {
+      expect send("dit", "ADD {group} {group}1") == "OK 0"
+      expect send("ann", "SUBSCRIBE {group}").starts_with("OK\nUPDATE {group} 0 1\n")
+    }
+
+    expect send("ann", nudge_red("a", 0, "1")) == "OK 1\n{update("a", 1, "2.000000", ["a1"])}"
+    expect send("ann", "UNSUBSCRIBE a") == "OK"
+    expect send("bo", nudge_red("a", 1, "1")) == "OK 2"
+    expect send("bo", nudge_red("b", 0, "2")) == "OK 1"
+    expect receive("ann") == update("b", 1, "3.000000", ["b1"])
+  })
+}
+
+test "a trim that lands as a monitor subscribes isn't missed" {
+  with_server(() => {
+    expect send("dit", "ADD sc12 12A") == "OK 0"
+    (first, _) = simulate(
+      only: [],
+      () => tasks.all(
+        () => send("monitor", "SUBSCRIBE sc12"),
+        () => send("colorist", nudge_red("sc12", 0, "0.5")),
+      ),
+    )
+    expect "{first}{receive("monitor")}".ends_with(update("sc12", 1, "1.500000", ["12A"]))
+  })
+}
+
+test "a silent subscriber stays connected, and a silent colorist doesn't" {
+  with_server(() => {
+    expect send("colorist", "ADD sc12 12A") == "OK 0"
+    expect send("monitor", "SUBSCRIBE sc12").starts_with("OK\n")
+    wait(3h)
+    expect write_bytes("colorist", [], 1s).is_closed()
+    expect send("back", nudge_red("sc12", 0, "0.5")) == "OK 1"
+    expect receive("monitor") == update("sc12", 1, "1.500000", ["12A"])
+  })
+}
+
+test "a monitor that stops reading holds nobody up, and then skips to the latest look" {
+  with_server(() => {
+    shots = List.filled_by(300, i => "s{i.zero_pad(3)}")
+    expect send("dit", "ADD big {shots.join(" ")}") == "OK 0"
+    for name in ["stuck", "live"] { expect send(name, "SUBSCRIBE big").starts_with("OK\n") }
+
+    names = shots.map(shot => shot[..])
+    for seen in 0..8 {
+      expect send("colorist", nudge_red("big", seen, "1")) == "OK {seen + 1}"
+      expect receive("live") == update("big", seen + 1, "{seen + 2}.000000", names)
+    }
+
+    backlog = receive("stuck")
+    expect backlog.count("UPDATE") < 8
+    expect backlog.ends_with(update("big", 8, "9.000000", names))
+  })
+}
+
 // ## Connections
 
 test "a bad argument keeps the connection, and a line that isn't a command closes it" {
@@ -177,9 +269,10 @@ test "a line that's too long closes the connection" {
   })
 }
 
-test "a shutdown doesn't wait for an idle client" {
+test "a shutdown doesn't wait for an idle client or a subscriber" {
   with_server(() => {
     expect send("dit", "ADD sc12 12A") == "OK 0"
+    expect send("monitor", "SUBSCRIBE sc12").starts_with("OK\n")
     since = checkpoint()
     send_sigterm()
     expect since.exit_codes() == [0]

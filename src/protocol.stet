@@ -13,6 +13,8 @@ pub type Request =
   | add(group: Name, shots: List<Name>)
   | get(shots: List<Name>)
   | trim(group: Name, seen: Version, trim: Trim)
+  | subscribe(group: Name)
+  | unsubscribe(group: Name)
 
 pub fn parse(line: [u8]) -> Request {
   words = (line.utf8() else fail Rejection.unknown).words().list()
@@ -21,9 +23,15 @@ pub fn parse(line: [u8]) -> Request {
     ["GET", _, ..] => :get(parse_shots(words[1..]))
     ["SET", group, seen, ..] => parse_trim(:set, group, seen, words[3..])
     ["NUDGE", group, seen, ..] => parse_trim(:nudge, group, seen, words[3..])
-    ["ADD" | "GET" | "SET" | "NUDGE", ..] => fail Rejection.args
+    ["SUBSCRIBE", group] => :subscribe(parse_name(group))
+    ["UNSUBSCRIBE", group] => :unsubscribe(parse_name(group))
+    [word, ..] if is_command(word) => fail Rejection.args
     else => fail Rejection.unknown
   }
+}
+
+fn is_command(word: Str) -> Bool {
+  word is "ADD" | "GET" | "SET" | "NUDGE" | "SUBSCRIBE" | "UNSUBSCRIBE"
 }
 
 fn parse_name(word: Str) -> Name { Name.of(word) else fail Rejection.bad_name }

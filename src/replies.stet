@@ -1,10 +1,18 @@
 // The text of the replies that have several lines.
-import ./state { ShotLook }
+import ./names { Name }
+import ./state { ShotLook, State }
 
 // A line has two names, a version and ten numbers, and is copied as the reply grows.
 pub const memory_per_line = 1024
 
-pub fn shot_listing(header: Str, shots: [ShotLook]) -> Text {
+pub fn looks(state: State, shots: [Name]) -> Text { shot_listing("OK", state.looks_of(shots)) }
+
+pub fn update(state: State, group: Name) -> Text {
+  header = "UPDATE {group} {state.group(group).version}"
+  shot_listing(header, state.looks_of(state.shots_in(group)))
+}
+
+fn shot_listing(header: Str, shots: [ShotLook]) -> Text {
   listing(header, shots.map(it => "{it.shot} {it.group} {it.version} {it.look.text()}"))
 }
 

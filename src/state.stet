@@ -50,13 +50,16 @@ pub fn State.group(self, name: Name) -> Group {
 
 pub fn State.count_shots_in(self, group: Name) -> Int { @shots.count_by(it => it.group, group) }
 
+// Returns a group's shots, in the order of their names.
+pub fn State.shots_in(self, group: Name) -> List<Name> {
+  @shots.all_with_key(it => it.group, group).keys()
+}
+
 // Puts shots in a group, which is created if it's new, and returns the group's version. It's safe
 // to repeat, since a shot that's already there is left alone.
 pub fn State.add_shots(edit self, group: Name, shots: [Name]) -> Version {
   if not @groups.has(group) and @groups.size() >= max_groups { fail Rejection.full }
-  row = @groups.get(group) else Group.new()
-  @groups.put(group, row)
-
+  var row = @groups.get(group) else Group.new()
   for name in shots {
     if @shots.get(name) is some(shot) {
       if shot.group != group { fail Rejection.taken(name, shot.group) }
@@ -68,8 +71,10 @@ pub fn State.add_shots(edit self, group: Name, shots: [Name]) -> Version {
     }
 
     @shots.insert(name, Shot { group })
+    row.note_shot_change()
   }
 
+  @groups.put(group, row)
   row.version
 }
 

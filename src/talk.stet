@@ -7,6 +7,7 @@ import ./protocol { Request }
 import ./rejection { Rejection }
 import ./replies
 import ./state { database }
+import ./subscriptions { Subscriptions }
 
 pub const options: listener.Options = listener.Options {
   idle_timeout: 1h,  // A colorist may wait for a whole lighting setup between two trims.
@@ -18,10 +19,12 @@ pub const options: listener.Options = listener.Options {
 }
 
 pub fn handle_connection(edit connection: listener.Connection) {
+  var subscriptions = Subscriptions.new()
   loop {
     connection.mark_idle()  // A shutdown doesn't wait for a connection that is between requests.
-    line = connection.read_line(protocol.max_line_size)
-    reply = respond(edit connection, protocol.parse(line)) catch e {
+    subscriptions.send_updates(edit connection)
+    line = read_request(edit connection, subscriptions) else continue
+    reply = respond(edit connection, edit subscriptions, protocol.parse(line)) catch e {
       match e {
         // The client may be speaking another protocol, so its later lines mustn't run as commands.
         Rejection(:unknown) => return connection.send(Rejection.unknown.reply())
@@ -38,7 +41,27 @@ pub fn handle_connection(edit connection: listener.Connection) {
   }
 }
 
-fn respond(edit connection: listener.Connection, request: Request) -> Text {
+// Waits for the next line, but returns none if a subscribed group changes first.
+fn read_request(edit connection: listener.Connection, subscriptions: Subscriptions) -> List<u8>? {
+  if subscriptions.is_empty() {
+    connection.idle_timeout = options.idle_timeout
+    return connection.read_line(protocol.max_line_size)
+  }
+
+  connection.idle_timeout = forever  // A monitor may only listen. TCP keepalive drops a dead one.
+  news = database.watch(state => subscriptions.has_news(state)) catch e {
+    Log.line("can't watch for changes: {e}")
+    fail listener.EndReason.aborted
+  }
+
+  connection.read_line_or(protocol.max_line_size, news.key, () => news.is_due())
+}
+
+fn respond(
+  edit connection: listener.Connection,
+  edit subscriptions: Subscriptions,
+  request: Request,
+) -> Text {
   match request {
     :add(group, shots) => {
       version = database.change(rules.no_caller(), (state, _) => state.add_shots(group, shots))
@@ -50,7 +73,15 @@ fn respond(edit connection: listener.Connection, request: Request) -> Text {
     }
     :get(shots) => {
       connection.reserve_memory(shots.size * replies.memory_per_line)
-      replies.shot_listing("OK", database.state().looks_of(shots))
+      replies.looks(database.state(), shots)
+    }
+    :subscribe(group) => {
+      subscriptions.add(database.state(), group)
+      "OK\n"
+    }
+    :unsubscribe(group) => {
+      subscriptions.remove(group)
+      "OK\n"
     }
   }
 }
