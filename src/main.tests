@@ -218,6 +218,30 @@ test "a trim that lands as a monitor subscribes isn't missed" {
   })
 }
 
+test "while trims land, each reply and update shows one whole version" {
+  with_server(() => {
+    shots: List<Str> = ["12A", "12B", "12C"]
+    expect send("dit", "ADD sc12 12A 12B 12C") == "OK 0"
+    expect send("monitor", "SUBSCRIBE sc12").starts_with("OK\n")
+    updates = List.filled_by(3, version => update("sc12", version, "{version + 1}.000000", shots))
+    (confirmed, asked) = simulate(
+      only: [],
+      () => tasks.all(
+        () => send("colorist", "{nudge_red("sc12", 0, "1")}\n{nudge_red("sc12", 1, "1")}"),
+        () => tasks.map_index(2, i => send("asker-{i}", "GET 12A 12B 12C")),
+      ),
+    )
+
+    expect confirmed == "OK 1\nOK 2"
+    for reply in asked {
+      expect updates.any(it => reply == "OK 3\n{it.cut('\n').1 else ""}")
+    }
+
+    pushed = receive("monitor")
+    expect pushed == "{updates[1]}\n{updates[2]}" or pushed == updates[2]
+  })
+}
+
 test "a silent subscriber stays connected, and a silent colorist doesn't" {
   with_server(() => {
     expect send("colorist", "ADD sc12 12A") == "OK 0"
