@@ -271,6 +271,33 @@ test "a monitor that stops reading holds nobody up, and then skips to the latest
   })
 }
 
+// ## The session log
+
+test "the log has each of a group's accepted trims, with its time and the look that it left" {
+  with_server(() => {
+    for request in ["ADD sc1 1A", "ADD sc12 12A"] { expect send("dit", request) == "OK 0" }
+    expect send("dit", "LOG sc1 0") == "OK 0"
+    expect send("ann", "SET sc1 0 {with_red("2")}") == "OK 1"
+    expect send("bo", nudge_red("sc1", 0, "1")) == "ERR stale 1"
+    expect send("bo", nudge_red("sc12", 0, "1")) == "OK 1"
+    wait(30m)
+    expect send("bo", nudge_red("sc1", 1, "-3")) == "OK 2"
+
+    power_loss()
+    start([])
+    lines = send("later", "LOG sc1 0").lines().map(line => Text(line))
+    expect lines.size == 3 and lines[0] == "OK 2"
+    expect lines[1].starts_with("1 2027-03-01T09:00:")
+    expect lines[1].ends_with("Z set {with_red("2.000000")}")
+    expect lines[2].starts_with("2 2027-03-01T09:30:")
+    expect lines[2].ends_with("Z nudge {with_red("0.000000")}")
+
+    expect send("later", "LOG sc1 1") == "OK 1\n{lines[2]}"
+    expect send("later", "LOG sc1 9223372036854775807") == "OK 0"
+    expect send("later", "LOG sc99 0") == "ERR no_group sc99"
+  })
+}
+
 // ## Connections
 
 test "a bad argument keeps the connection, and a line that isn't a command closes it" {

@@ -15,6 +15,7 @@ pub type Request =
   | trim(group: Name, seen: Version, trim: Trim)
   | subscribe(group: Name)
   | unsubscribe(group: Name)
+  | log(group: Name, after: Version)
 
 pub fn parse(line: [u8]) -> Request {
   words = (line.utf8() else fail Rejection.unknown).words().list()
@@ -25,13 +26,14 @@ pub fn parse(line: [u8]) -> Request {
     ["NUDGE", group, seen, ..] => parse_trim(:nudge, group, seen, words[3..])
     ["SUBSCRIBE", group] => :subscribe(parse_name(group))
     ["UNSUBSCRIBE", group] => :unsubscribe(parse_name(group))
+    ["LOG", group, after] => :log(parse_name(group), parse_version(after))
     [word, ..] if is_command(word) => fail Rejection.args
     else => fail Rejection.unknown
   }
 }
 
 fn is_command(word: Str) -> Bool {
-  word is "ADD" | "GET" | "SET" | "NUDGE" | "SUBSCRIBE" | "UNSUBSCRIBE"
+  word is "ADD" | "GET" | "SET" | "NUDGE" | "SUBSCRIBE" | "UNSUBSCRIBE" | "LOG"
 }
 
 fn parse_name(word: Str) -> Name { Name.of(word) else fail Rejection.bad_name }

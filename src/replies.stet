@@ -1,15 +1,27 @@
 // The text of the replies that have several lines.
+import time
+import ./groups { Version }
 import ./names { Name }
 import ./state { ShotLook, State }
 
 // A line has two names, a version and ten numbers, and is copied as the reply grows.
 pub const memory_per_line = 1024
 
+pub const log_page_size = 1_000
+
 pub fn looks(state: State, shots: [Name]) -> Text { shot_listing("OK", state.looks_of(shots)) }
 
 pub fn update(state: State, group: Name) -> Text {
   header = "UPDATE {group} {state.group(group).version}"
   shot_listing(header, state.looks_of(state.shots_in(group)))
+}
+
+pub fn log_page(state: State, group: Name, after: Version) -> Text {
+  lines = state.log_after(group, after, log_page_size).map(((version, entry)) => {
+    "{version} {time.format(entry.at)} {entry.kind.name} {entry.look.text()}"
+  })
+
+  listing("OK", lines)
 }
 
 fn shot_listing(header: Str, shots: [ShotLook]) -> Text {

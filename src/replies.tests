@@ -10,7 +10,7 @@ import ./state { database }
 
 with Fs, Disk, FileInfo, FileControl = FakeDisk.new()
 
-const groups: List<Name> = ["a", "b"]
+const group_names: List<Name> = ["a", "b"]
 const first_shots: List<Name> = ["a1", "b1", "a2", "b2"]
 
 // Nudges the red slope by one, from the latest version, and returns whether that was confirmed.
@@ -21,7 +21,10 @@ fn nudge(group: Name) -> Bool {
   }
 
   seen = database.state().group(group).version
-  _ = database.change(rules.no_caller(), (state, _) => state.trim(group, seen, trim)) catch _ {
+  _ = database.change(
+    rules.no_caller(),
+    (state, tx) => state.trim(group, seen, trim, tx.now),
+  ) catch _ {
     return false
   }
 
@@ -60,7 +63,7 @@ test "at no step does a group show mixed versions" {
     add("b", ["b1", "b2"])
     always(nothing_is_mixed, () => simulate(() => {
       _ = tasks.all(
-        () => tasks.map(groups, group => nudge(group) and nudge(group)),
+        () => tasks.map(group_names, group => nudge(group) and nudge(group)),
         () => nudge("a"),
         () => add("a", ["a3"]) catch _ {},
       )

@@ -3,7 +3,7 @@
 import server/saved_state
 import server/store
 import ./groups { Group, Version }
-import ./looks { Look, Trim }
+import ./looks { Look, Trim, TrimKind }
 import ./names { Name }
 import ./rejection { Rejection }
 
@@ -18,9 +18,13 @@ ShotIndexes is store.Indexes<Name, Shot> {
   fn add_keys(edit self, _name: Name, shot: Shot) { @group.add(shot.group) }
 }
 
+// An accepted trim, and the look that it left its group with.
+pub data LogEntry { at: Moment, kind: TrimKind, look: Look }
+
 pub type State {
   groups: store.Table<Name, Group> = store.Table(max_rows: max_groups),
   shots: store.Table<Name, Shot, store.InMemory, ShotIndexes> = store.Table(max_rows: max_shots),
+  session_log: store.Table<(Name, Version), LogEntry> = store.Table(),
 }
 
 pub State is store.Tables
@@ -39,6 +43,21 @@ pub State is saved_state.Stored {
 
     kept_versions = tx.keeps_rule("a version never skips, goes back or is reused", versions_step)
     proved require kept_versions
+
+    looks_are_logged = after.groups.all_changes(
+      before.groups,
+      (name, was, now) => match (was, now) {
+        (some(old_group), some(group)) if group.version != old_group.version =>
+          after.session_log.get((name, group.version))?.look == group.look
+        else => true
+      },
+    )
+    kept_logged = tx.keeps_rule("each new version's look is in the session log", looks_are_logged)
+    proved require kept_logged
+
+    log_is_fixed = after.session_log.all_old_rows(before.session_log, _ => false)
+    kept_log = tx.keeps_rule("nothing in the session log is changed or removed", log_is_fixed)
+    proved require kept_log
   }
 }
 
@@ -81,7 +100,7 @@ pub fn State.add_shots(edit self, group: Name, shots: [Name]) -> Version {
 // ## Trims
 
 // Returns the group's new version.
-pub fn State.trim(edit self, name: Name, seen: Version, trim: Trim) -> Version {
+pub fn State.trim(edit self, name: Name, seen: Version, trim: Trim, now: Moment) -> Version {
   // Nobody overwrites a look that they haven't seen, in this group or in any other.
   claim if succeeds { (old @groups).row(name)?.version == seen }
   claim if succeeds { result == seen + 1 and @groups.row(name)?.version == result }
@@ -91,7 +110,24 @@ pub fn State.trim(edit self, name: Name, seen: Version, trim: Trim) -> Version {
   var group = @group(name)
   group.apply(seen, trim)
   @groups.put(name, group)
+  @session_log.insert((name, group.version), LogEntry {
+    at: now,
+    kind: trim.kind,
+    look: group.look,
+  })
+
   group.version
+}
+
+// Returns a group's first `count` entries after the version `after`, each with its version.
+pub fn State.log_after(self, name: Name, after: Version, count: Size) -> List<(Version, LogEntry)> {
+  _ = @group(name)
+  @session_log.all()
+    .under(name)
+    .after((name, after))
+    .limit(count)
+    .to_list()
+    .map(((key, entry)) => (key.1, entry))
 }
 
 // ## Reading looks

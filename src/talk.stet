@@ -68,12 +68,17 @@ fn respond(
       "OK {version}\n"
     }
     :trim(group, seen, trim) => {
-      version = database.change(rules.no_caller(), (state, _) => state.trim(group, seen, trim))
+      version =
+        database.change(rules.no_caller(), (state, tx) => state.trim(group, seen, trim, tx.now))
       "OK {version}\n"
     }
     :get(shots) => {
       connection.reserve_memory(shots.size * replies.memory_per_line)
       replies.looks(database.state(), shots)
+    }
+    :log(group, after) => {
+      connection.reserve_memory(replies.log_page_size * replies.memory_per_line)
+      replies.log_page(database.state(), group, after)
     }
     :subscribe(group) => {
       subscriptions.add(database.state(), group)

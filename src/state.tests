@@ -1,0 +1,45 @@
+import ./looks { Cdl }
+
+fn trim_of(kind: TrimKind, value: F64) -> Trim {
+  Trim { kind, values: Cdl.from_numbers([value; 10]) }
+}
+
+// ## The rules on every change
+// These tests break each rule on purpose, which the commands never do.
+
+// Returns whether the rules allow this edit, when the group "a" is at version 1.
+fn is_allowed(make_edit: fn(edit State) fails Rejection) -> Bool {
+  var before = State {}
+  _ = before.add_shots("a", ["a1"])
+  _ = before.trim("a", 0, trim_of(:set, 2.0), Moment.epoch())
+
+  var after = copy before, tx = saved_state.fake_tx("", Moment.epoch())
+  make_edit(edit after)
+  saved_state.run_rules(before, after, edit tx)
+  tx.broken_rule is none
+}
+
+fn nudge(edit state: State, seen: Version) {
+  _ = state.trim("a", seen, trim_of(:nudge, 0.5), Moment.epoch())
+}
+
+test "a version can't skip, go back or be reused" {
+  expect is_allowed(state => nudge(edit state, 1))
+  expect not is_allowed(state => for seen in 1..3 { nudge(edit state, seen) })
+  expect not is_allowed(state => state.groups.put("a", Group.new()))
+  expect not is_allowed(state => state.groups.remove("a"))
+  expect not is_allowed(state => {
+    var other = Group.new()
+    other.apply(0, trim_of(:set, 3.0))
+    state.groups.put("a", other)
+  })
+}
+
+test "a trim can't be left out of the log, or taken out of it" {
+  expect not is_allowed(state => {
+    nudge(edit state, 1)
+    state.session_log.remove(("a", 2))
+  })
+
+  expect not is_allowed(state => state.session_log.remove(("a", 1)))
+}
