@@ -16,6 +16,7 @@ pub type Request =
   | subscribe(group: Name)
   | unsubscribe(group: Name)
   | log(group: Name, after: Version)
+  | export
 
 pub fn parse(line: [u8]) -> Request {
   words = (line.utf8() else fail Rejection.unknown).words().list()
@@ -27,13 +28,14 @@ pub fn parse(line: [u8]) -> Request {
     ["SUBSCRIBE", group] => :subscribe(parse_name(group))
     ["UNSUBSCRIBE", group] => :unsubscribe(parse_name(group))
     ["LOG", group, after] => :log(parse_name(group), parse_version(after))
+    ["EXPORT"] => :export
     [word, ..] if is_command(word) => fail Rejection.args
     else => fail Rejection.unknown
   }
 }
 
 fn is_command(word: Str) -> Bool {
-  word is "ADD" | "GET" | "SET" | "NUDGE" | "SUBSCRIBE" | "UNSUBSCRIBE" | "LOG"
+  word is "ADD" | "GET" | "SET" | "NUDGE" | "SUBSCRIBE" | "UNSUBSCRIBE" | "LOG" | "EXPORT"
 }
 
 fn parse_name(word: Str) -> Name { Name.of(word) else fail Rejection.bad_name }

@@ -1,5 +1,6 @@
 // The text of the replies that have several lines.
 import time
+import ./ccc
 import ./groups { Version }
 import ./names { Name }
 import ./state { ShotLook, State }
@@ -22,6 +23,11 @@ pub fn log_page(state: State, group: Name, after: Version) -> Text {
   })
 
   listing("OK", lines)
+}
+
+pub fn export(state: State) -> Text {
+  file = ccc.collection(state.looks_of(state.all_shots()))
+  "OK {file.count("\n")}\n{file}"
 }
 
 fn shot_listing(header: Str, shots: [ShotLook]) -> Text {

@@ -67,7 +67,12 @@ pub fn State.group(self, name: Name) -> Group {
   @groups.get(name) else fail Rejection.no_group(name)
 }
 
+pub fn State.count_shots(self) -> Size { @shots.size() }
+
 pub fn State.count_shots_in(self, group: Name) -> Int { @shots.count_by(it => it.group, group) }
+
+// Returns every shot, in the order of their names.
+pub fn State.all_shots(self) -> List<Name> { @shots.all().keys() }
 
 // Returns a group's shots, in the order of their names.
 pub fn State.shots_in(self, group: Name) -> List<Name> {

@@ -3,6 +3,7 @@ import error
 import net
 import server/listener
 import server/rules
+import ./ccc
 import ./protocol { Request }
 import ./rejection { Rejection }
 import ./replies
@@ -79,6 +80,10 @@ fn respond(
     :log(group, after) => {
       connection.reserve_memory(replies.log_page_size * replies.memory_per_line)
       replies.log_page(database.state(), group, after)
+    }
+    :export => {
+      connection.reserve_memory(database.state().count_shots() * ccc.memory_per_shot)
+      replies.export(database.state())
     }
     :subscribe(group) => {
       subscriptions.add(database.state(), group)
