@@ -189,6 +189,22 @@ test "a subscriber is sent its group at once, and again for each trim or new sho
   })
 }
 
+test "a shot can be moved out of the wrong group, which keeps its version" {
+  with_server(() => {
+    expect send("dit", "ADD sc12 13A") == "OK 0"
+    expect send("colorist", nudge_red("sc12", 0, "0.5")) == "OK 1"
+    expect send("monitor", "SUBSCRIBE sc12").starts_with("OK\n")
+
+    expect send("dit", "REMOVE 13A") == "OK"
+    expect receive("monitor") == "UPDATE sc12 1 0"
+    for request in ["REMOVE 13A", "GET 13A"] { expect send("dit", request) == "ERR no_shot 13A" }
+    expect send("dit", "ADD sc13 13A") == "OK 0"
+    expect send("dit", "GET 13A") == "OK 1\n13A sc13 0 {neutral}"
+    expect send("dit", "ADD sc12 12A") == "OK 1"
+    expect receive("monitor") == update("sc12", 1, "1.500000", ["12A"])
+  })
+}
+
 test "a colorist can follow several groups while trimming, and stop following one" {
   with_server(() => {
     for group in ["a", "b"] {

@@ -11,6 +11,7 @@ pub const max_line_size = (max_shots_per_request + 2) * (max_name_size + 1)
 
 pub type Request =
   | add(group: Name, shots: List<Name>)
+  | remove(shot: Name)
   | get(shots: List<Name>)
   | trim(group: Name, seen: Version, trim: Trim)
   | subscribe(group: Name)
@@ -22,6 +23,7 @@ pub fn parse(line: [u8]) -> Request {
   words = (line.utf8() else fail Rejection.unknown).words().list()
   match words[..] {
     ["ADD", group, _, ..] => :add(parse_name(group), parse_shots(words[2..]))
+    ["REMOVE", shot] => :remove(parse_name(shot))
     ["GET", _, ..] => :get(parse_shots(words[1..]))
     ["SET", group, seen, ..] => parse_trim(:set, group, seen, words[3..])
     ["NUDGE", group, seen, ..] => parse_trim(:nudge, group, seen, words[3..])
@@ -35,7 +37,8 @@ pub fn parse(line: [u8]) -> Request {
 }
 
 fn is_command(word: Str) -> Bool {
-  word is "ADD" | "GET" | "SET" | "NUDGE" | "SUBSCRIBE" | "UNSUBSCRIBE" | "LOG" | "EXPORT"
+  word is "ADD" | "REMOVE" | "GET" | "SET" | "NUDGE" | "SUBSCRIBE" | "UNSUBSCRIBE" | "LOG"
+    | "EXPORT"
 }
 
 fn parse_name(word: Str) -> Name { Name.of(word) else fail Rejection.bad_name }

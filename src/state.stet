@@ -102,6 +102,15 @@ pub fn State.add_shots(edit self, group: Name, shots: [Name]) -> Version {
   row.version
 }
 
+// The shot's group stays, even if it's now empty, so that its versions are never used again.
+pub fn State.remove_shot(edit self, name: Name) {
+  shot = @shots.get(name) else fail Rejection.no_shot(name)
+  var group = @groups.get(shot.group) else panic("a shot's group is never removed")
+  group.note_shot_change()
+  @groups.put(shot.group, group)
+  @shots.remove(name)
+}
+
 // ## Trims
 
 // Returns the group's new version.

@@ -68,6 +68,10 @@ fn respond(
       version = database.change(rules.no_caller(), (state, _) => state.add_shots(group, shots))
       "OK {version}\n"
     }
+    :remove(shot) => {
+      database.change(rules.no_caller(), (state, _) => state.remove_shot(shot))
+      "OK\n"
+    }
     :trim(group, seen, trim) => {
       version =
         database.change(rules.no_caller(), (state, tx) => state.trim(group, seen, trim, tx.now))
