@@ -43,3 +43,14 @@ test "a trim can't be left out of the log, or taken out of it" {
 
   expect not is_allowed(state => state.session_log.remove(("a", 1)))
 }
+
+// ## Quotas
+
+test "there's room for 10,000 groups, and an empty one still counts" {
+  var state = State {}
+  for i in 0..10_000 { state.groups.put("g{i}", Group.new()) }
+  expect state.add_shots("extra", ["s"]) fails Rejection.full
+  state.groups.remove("g0")
+  expect state.add_shots("extra", ["s"]) == 0
+  expect state.add_shots("g1", ["t"]) == 0
+}
