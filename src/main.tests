@@ -368,6 +368,15 @@ test "a bad argument keeps the connection, and a line that isn't a command close
   })
 }
 
+test "a reply isn't held back while a later request waits for the disk" {
+  with_server(() => {
+    expect send("dit", "ADD sc12 12A") == "OK 0"
+    set_disk_fault(:slow(2s))
+    write = each("ADD sc12 12B", "REMOVE 12A", "SET sc12 0 {neutral}")
+    expect write_bytes("dit", "GET 12A\n{write}\n", 1s).bytes() == "OK 1\n12A sc12 0 {neutral}\n"
+  })
+}
+
 test "a line that's too long closes the connection" {
   with_server(() => {
     reply = write_bytes("client", "ADD sc12 {"a".repeat(66_000)}\n", 1s)

@@ -19,6 +19,13 @@ pub type Request =
   | log(group: Name, after: Version)
   | export
 
+pub fn Request.is_write(self) -> Bool {
+  match self {
+    :add(_, _) | :remove(_) | :trim(_, _, _) => true
+    :get(_) | :subscribe(_) | :unsubscribe(_) | :log(_, _) | :export => false
+  }
+}
+
 pub fn parse(line: [u8]) -> Request {
   words = (line.utf8() else fail Rejection.unknown).words().list()
   match words[..] {

@@ -63,6 +63,9 @@ fn respond(
   edit subscriptions: Subscriptions,
   request: Request,
 ) -> Text {
+  // Earlier replies and updates may still be buffered, and mustn't wait for the disk with this one.
+  if request.is_write() { connection.flush() }
+
   match request {
     :add(group, shots) => {
       version = database.change(rules.no_caller(), (state, _) => state.add_shots(group, shots))
