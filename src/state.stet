@@ -123,6 +123,12 @@ pub fn State.trim(edit self, name: Name, seen: Version, trim: Trim, now: Moment)
   claim if succeeds { @groups.differs_only_at(old @groups, name) }
   claim if fails { identical(self, old self) }
 
+  // A valid trim from the current version is always accepted, and its look is the one that's saved.
+  claim if (old @groups).row(name) is some(was) and was.version == seen {
+    succeeds == (was.look.trimmed(trim) is not none)
+      and (fails or identical(@groups.row(name)?.look, was.look.trimmed(trim)))
+  }
+
   var group = @group(name)
   group.apply(seen, trim)
   @groups.put(name, group)
