@@ -17,3 +17,15 @@
 7. The export has every shot, with exactly the values that the monitors show.
 
 ## Other rules
+- Every value is rounded to six decimal places when a trim is applied, so a nudge of less than half a millionth has no effect.
+- A trim that leaves the values as they were still raises the version.
+- Adding or removing a shot doesn't change a version, so two updates in a row may have the same one.
+- A group is never removed, even when it's empty, so none of its versions is used twice.
+- A shot that's removed and added to another group takes that group's look and version, which may be lower. A removed shot isn't exported.
+- ADD is all or nothing, and leaves alone a shot that's already in the group.
+- A request names at most 1,000 shots. A GET that names an unknown one is refused whole.
+- Commands and names are case-sensitive. An empty line isn't a command, so it closes the connection.
+- Updates and the export list shots in the byte order of their names. The log's times are in UTC.
+- A group has to exist before it's subscribed to. Subscribing again sends its update again.
+- A connection with no subscription is closed after an hour of silence. Any connection is closed if a request takes 30 seconds to arrive, or if it leaves what it's sent unread for a minute.
+- The session log has no quota. Trims get `ERR not_saved` once it fills the server's memory or disk.

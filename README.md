@@ -1,3 +1,75 @@
 # On-set look trim server
 
-A TCP server where colorists trim the looks of groups of shots, while monitors show them. SPEC.md describes it.
+A TCP server where colorists trim the looks of groups of shots while monitors show them. A look is an ASC CDL: a slope, an offset and a power for each channel, and a saturation. Every trim is on disk before anyone sees it, and the day's final looks can be exported for the grading suite.
+
+Build it with `stet build`, and start it with a folder for the shooting day:
+
+    tmp/main --listen 127.0.0.1:9000 --data data/day-01
+
+Starting it again on the same folder carries on that day's session. There's no sign-in or encryption, so listen only on a network that you trust.
+
+## The protocol
+A request is one line of words. Here `>` marks what a client sends:
+
+    > ADD sc12 12A 12B
+    OK 0
+    > SET sc12 0 1.1 1 0.9 0 0 0 1 1 1 1.2
+    OK 1
+    > NUDGE sc12 0 0 0 0 0.01 0 0 0 0 0 0
+    ERR stale 1
+    > NUDGE sc12 1 0 0 0 0.01 0 0 0 0 0 0
+    OK 2
+    > SUBSCRIBE sc12
+    OK
+    UPDATE sc12 2 2
+    12A sc12 2 1.100000 1.000000 0.900000 0.010000 0.000000 0.000000 1.000000 1.000000 1.000000 1.200000
+    12B sc12 2 1.100000 1.000000 0.900000 0.010000 0.000000 0.000000 1.000000 1.000000 1.000000 1.200000
+
+VALUES is ten numbers: the red, green and blue slopes, then the three offsets, the three powers and the saturation. A *shot line* is `SHOT GROUP VERSION VALUES`. A name is 1 to 64 ASCII letters, digits, `_`, `-` and `.`.
+
+| Request | What it does | Reply |
+|-|-|-|
+| `ADD GROUP SHOT…` | Puts shots in a group. A new group has the neutral look, at version 0 | `OK VERSION` |
+| `REMOVE SHOT` | Takes a shot out of its group | `OK` |
+| `SET GROUP VERSION VALUES` | Gives the group new values. VERSION is the one you were looking at | `OK NEW_VERSION` |
+| `NUDGE GROUP VERSION VALUES` | Adds to its values. Slopes and powers stop at 0, and the saturation at 0 and 4 | `OK NEW_VERSION` |
+| `GET SHOT…` | Reads any shots, all at one moment | `OK N`, and N shot lines |
+| `SUBSCRIBE GROUP` | Sends an update now, and whenever the group's look or shots change | `OK` |
+| `UNSUBSCRIBE GROUP` | Stops those updates | `OK` |
+| `LOG GROUP VERSION` | Lists the group's next 1,000 trims after that version, each with the look that it left | `OK N`, and N lines of `VERSION TIME set\|nudge VALUES` |
+| `EXPORT` | Writes every shot's current look as a .ccc file | `OK N`, and the file's N lines |
+
+An update is `UPDATE GROUP VERSION N` and N shot lines, one for each of the group's shots. It may come between two replies, but never inside one. A monitor that falls behind skips to the latest version.
+
+| Error | Meaning |
+|-|-|
+| `ERR stale VERSION` | The group is at this version, and not the one that you named |
+| `ERR range` | A SET is out of bounds, or a trim would take a value past ±1,000,000 |
+| `ERR no_group GROUP`, `ERR no_shot SHOT` | It doesn't exist |
+| `ERR taken SHOT GROUP` | The shot is in that other group |
+| `ERR args`, `ERR bad_name`, `ERR bad_number` | There are too few or too many arguments, or one is malformed |
+| `ERR full` | There's room for 10,000 groups, 10,000 shots, 1,000 shots in a group and 256 subscriptions on a connection |
+| `ERR not_saved` | The disk or memory is full or failing |
+| `ERR maybe_saved` | The disk failed as the change was saved |
+| `ERR unknown`, `ERR too_long`, `ERR busy` | The line isn't a command, it's over 65,130 bytes, or the server is overloaded. The connection is then closed |
+
+A refused request changes nothing. After `ERR maybe_saved` or a lost connection, it's safe to send the same trim again, since it's stale if it landed. `LOG` shows what did.
+
+To save the day's looks, in bash:
+
+    exec 3<> /dev/tcp/127.0.0.1/9000
+    echo EXPORT >&3
+    read -r _ lines <&3 && head -n "$lines" <&3 > day-01.ccc
+
+## What's proved
+These take the library's store to work as it's documented.
+- **Shots are never mixed.** In the looks that are gathered for one reply, update or export, two shots of a group have the same version and values, which are their group's current ones. Listing a group's or the day's shots, and writing the looks as text, are only tested.
+- **An accepted trim raises its group's version by exactly one,** and changes no other group. No saved change skips a version, takes one back, or alters a look without raising it.
+- **A trim that names any other version changes nothing,** and is refused with the current one. A trim that names the current version is accepted if the look that it gives is in range.
+- **No look has a slope or a power below zero, or a saturation outside 0 to 4.** A nudge adds each of its numbers to the matching one, rounds to six places and stops at those bounds, which never get it refused.
+- **Each trim's look is in the session log,** and nothing there is changed or removed.
+
+The rules on saved versions and on the log are also checked at every change.
+
+## What's only tested
+Parsing, the values that a SET leaves, adding and removing shots, subscriptions, the quotas, and the text of replies and the export. Simulations check that confirmed trims survive crashes, power failures and a bad disk, and that no group is mixed at any step while colorists race. The export has been read by an XML parser, but not by a real grading suite.
