@@ -1,7 +1,7 @@
 // These tests run the real main on a simulated network, disk and clock.
 import tasks
 import server/scenarios {
-  checkpoint, power_loss, send_sigterm, set_disk_fault, start, wait, write_bytes,
+  checkpoint, close, power_loss, send_sigterm, set_disk_fault, start, wait, write_bytes,
 }
 
 with scenarios
@@ -374,6 +374,20 @@ test "a reply isn't held back while a later request waits for the disk" {
     set_disk_fault(:slow(2s))
     write = each("ADD sc12 12B", "REMOVE 12A", "SET sc12 0 {neutral}")
     expect write_bytes("dit", "GET 12A\n{write}\n", 1s).bytes() == "OK 1\n12A sc12 0 {neutral}\n"
+  })
+}
+
+test "a trim that's cut off in its last number isn't applied" {
+  with_server(() => {
+    expect send("colorist", "ADD sc12 12A") == "OK 0"
+    if each(false, true) {
+      expect send("colorist", "SUBSCRIBE sc12").starts_with("OK\n")
+    }
+
+    expect write_bytes("colorist", "SET sc12 0 1 1 1 0 0 0 1 1 1 0", 1s).bytes() == ""
+    close("colorist")
+    wait(1s)
+    expect send("monitor", "GET 12A") == "OK 1\n12A sc12 0 {neutral}"
   })
 }
 
