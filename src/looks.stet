@@ -45,6 +45,23 @@ pub fn Look.neutral() -> Look {
 // Returns none if the values would be out of range. A nudge is clamped to the spec's bounds first,
 // so only max_magnitude can refuse one.
 pub fn Look.trimmed(self, trim: Trim) -> Look? {
+  // **New values.** A SET leaves each of its numbers, rounded, and nothing of the old look.
+  claim if trim.kind is :set and result is some(look) {
+    is_set(trim.values.red, look.values.red)
+      and is_set(trim.values.green, look.values.green)
+      and is_set(trim.values.blue, look.values.blue)
+      and look.values.saturation == trim.values.saturation.round_to(6)
+  }
+
+  // A SET is never clamped. It's accepted just when all of its rounded numbers are in range.
+  claim if trim.kind is :set {
+    (result is not none)
+      == (can_be_set(trim.values.red)
+        and can_be_set(trim.values.green)
+        and can_be_set(trim.values.blue)
+        and 0.0 <= trim.values.saturation.round_to(6) <= 4.0)
+  }
+
   // **Nudges.** Each number moves by its own part of the nudge, and stops at its bound.
   claim if trim.kind is :nudge and result is some(look) {
     is_nudged(@values.red, trim.values.red, look.values.red)
@@ -69,6 +86,18 @@ pub fn Look.trimmed(self, trim: Trim) -> Look? {
   }
 
   if values.is_in_range() { Look { values } } else { none }
+}
+
+spec fn is_set(given: Channel, after: Channel) -> Bool {
+  after.slope == given.slope.round_to(6)
+    and after.offset == given.offset.round_to(6)
+    and after.power == given.power.round_to(6)
+}
+
+spec fn can_be_set(given: Channel) -> Bool {
+  0.0 <= given.slope.round_to(6) <= 1e6
+    and -1e6 <= given.offset.round_to(6) <= 1e6
+    and 0.0 <= given.power.round_to(6) <= 1e6
 }
 
 spec fn moved(value: F64, change: F64) -> F64 { (value + change).round_to(6) }

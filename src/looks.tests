@@ -49,6 +49,16 @@ test "new values that are out of bounds are refused, and not clamped" {
   expect (after([trim(:set, numbers)]) is not none) == (value == low or value == high)
 }
 
+test "digits that aren't shown aren't kept, so they can't add up" {
+  at = each(0..10)
+  var values = [1.0; 10], change = [0.0; 10]
+  values[at] = 1.0000004
+  change[at] = 0.0000004
+  ones = List.filled(10, Text("1.000000")).join(" ")
+  expect after([trim(:set, values), trim(:nudge, change)]) == ones
+  expect after([trim(:set, [1.0; 10]), trim(:nudge, change), trim(:nudge, change)]) == ones
+}
+
 test "a zero is never shown with a minus sign" {
   tiny = each(-0.0, -0.0000001)
   expect after([trim(:set, [tiny; 10])]) == List.filled(10, Text("0.000000")).join(" ")
@@ -73,4 +83,19 @@ test "nudges add up exactly" (changes: List<Millionths>) {
     expect look.values.offsets() == "{expected} 0.000000 0.000000"
     expect look.values.red.offset == F64(total) / 1e6
   }
+}
+
+// The harm would be a colorist who copies a monitor's numbers to another group, and gets a look
+// that differs, now or after the same nudge.
+test "a look is exactly the numbers that it shows" (given: [Millionths; 10], hidden: [i8; 10]) {
+  var numbers = [0.0; 10]
+  for at in 0..10 {
+    millionths = if at == 9 { given[at].abs() % 4_000_000 } else { given[at].abs() / 2 }
+    numbers[at] = (F64(millionths) + F64(hidden[at]) / 300.0) / 1e6
+  }
+
+  look = Look.neutral().trimmed(trim(:set, numbers)) else panic("the numbers are in range")
+  var shown = [0.0; 10]
+  for at, word in look.text().words().list() { shown[at] = word.to_float() else panic("a number") }
+  expect look.values == Cdl.from_numbers(shown)
 }
