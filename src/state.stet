@@ -60,8 +60,27 @@ pub State is saved_state.Stored {
     log_is_fixed = after.session_log.all_old_rows(before.session_log, _ => false)
     kept_log = tx.keeps_rule("nothing in the session log is changed or removed", log_is_fixed)
     proved require kept_log
+
+    // The first rule covers the other way to break this one, which is to remove a group.
+    groups_exist =
+      after.shots.all_new_values(before.shots, shot => shot.group, name => after.groups.has(name))
+    kept_groups = tx.keeps_rule("a shot is only put in a group that exists", groups_exist)
+    proved require kept_groups
+
+    if not tx.skips_proof {
+      proved require if before.has_every_shots_group() { after.has_every_shots_group() }
+    }
   }
 }
+
+// Reads rely on this. It's true of a new State, and `rules` shows that every change keeps it true.
+spec fn State.has_every_shots_group(self) -> Bool {
+  every name: Name {
+    if @shots.row(name) is some(shot) { @groups.row(shot.group) is not none }
+  }
+}
+
+pub proof fn new_state_has_every_shots_group() { claim State {}.has_every_shots_group() }
 
 // ## Shots and groups
 
@@ -87,6 +106,10 @@ pub fn State.add_shots(edit self, group: Name, shots: [Name]) -> Version {
   if not @groups.has(group) and @groups.size() >= max_groups { fail Rejection.full }
   var row = @groups.get(group) else Group.new()
   for name in shots {
+    invariant every other: Name {
+      @shots.row(other) == (old @shots).row(other) or @shots.row(other)?.group == group
+    }
+
     if @shots.get(name) is some(shot) {
       if shot.group != group { fail Rejection.taken(name, shot.group) }
       continue

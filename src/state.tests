@@ -7,8 +7,8 @@ fn trim_of(kind: TrimKind, value: F64) -> Trim {
 // ## The rules on every change
 // These tests break each rule on purpose, which the commands never do.
 
-// Returns whether the rules allow this edit, when the group "a" is at version 1.
-fn is_allowed(make_edit: fn(edit State) fails Rejection) -> Bool {
+// Returns the rule that refuses this edit, when the group "a" is at version 1 with the shot "a1".
+fn rule_broken_by(make_edit: fn(edit State) fails Rejection) -> Text? {
   var before = State {}
   _ = before.add_shots("a", ["a1"])
   _ = before.trim("a", 0, trim_of(:set, 2.0), Moment.epoch())
@@ -16,7 +16,11 @@ fn is_allowed(make_edit: fn(edit State) fails Rejection) -> Bool {
   var after = copy before, tx = saved_state.fake_tx("", Moment.epoch())
   make_edit(edit after)
   saved_state.run_rules(before, after, edit tx)
-  tx.broken_rule is none
+  tx.broken_rule.map(rule => "{rule.text()}")
+}
+
+fn is_allowed(make_edit: fn(edit State) fails Rejection) -> Bool {
+  rule_broken_by(make_edit) is none
 }
 
 fn nudge(edit state: State, seen: Version) {
@@ -42,6 +46,12 @@ test "a trim can't be left out of the log, or taken out of it" {
   })
 
   expect not is_allowed(state => state.session_log.remove(("a", 1)))
+}
+
+test "a shot can't be added or moved to a group that doesn't exist" {
+  expect is_allowed(state => _ = state.add_shots("b", ["b1"]))
+  expect rule_broken_by(state => state.shots.put(each("a1", "a2"), Shot { group: "b" }))
+    == "a shot is only put in a group that exists"
 }
 
 // ## Quotas
