@@ -205,6 +205,19 @@ test "a shot can be moved out of the wrong group, which keeps its version" {
   })
 }
 
+test "a subscriber stops showing a removed shot, though others remain" {
+  with_server(() => {
+    expect send("dit", "ADD sc12 12A 12B") == "OK 0"
+    expect send("monitor", "SUBSCRIBE sc12").starts_with("OK\n")
+    expect send("dit", "REMOVE 12A") == "OK"
+    expect receive("monitor") == update("sc12", 0, "1.000000", ["12B"])
+
+    // The group ends up with the same version and as many shots, but not the same ones.
+    expect send("dit", "REMOVE 12B\nADD sc12 12C") == "OK\nOK 0"
+    expect receive("monitor").ends_with(update("sc12", 0, "1.000000", ["12C"]))
+  })
+}
+
 test "a colorist can follow several groups while trimming, and stop following one" {
   with_server(() => {
     for group in ["a", "b"] {

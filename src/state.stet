@@ -67,10 +67,30 @@ pub State is saved_state.Stored {
     kept_groups = tx.keeps_rule("a shot is only put in a group that exists", groups_exist)
     proved require kept_groups
 
+    // A subscriber is only sent a group whose revision has moved, so these two keep it up to date.
+    revisions_rise =
+      after.groups.all_changes(before.groups, (name, _, _) => is_news(before, after, name))
+    kept_revisions = tx.keeps_rule("each edit of a group raises its revision", revisions_rise)
+    proved require kept_revisions
+
+    moves_are_news = after.shots.all_changes(before.shots, (_, was, now) => {
+      is_news(before, after, was?.group) and is_news(before, after, now?.group)
+    })
+
+    kept_moves = tx.keeps_rule("a shot that joins or leaves raises the revision", moves_are_news)
+    proved require kept_moves
+
     if not tx.skips_proof {
       proved require if before.has_every_shots_group() { after.has_every_shots_group() }
     }
   }
+}
+
+// Whether a change will reach the group's subscribers. A group that didn't exist has none.
+fn is_news(before: State, after: State, group: Name?) -> Bool {
+  name = group else return true
+  was = before.groups.get(name) else return true
+  after.groups.get(name) is some(now) and now.revision() > was.revision()
 }
 
 // Reads rely on this. It's true of a new State, and `rules` shows that every change keeps it true.
@@ -107,7 +127,12 @@ pub fn State.add_shots(edit self, group: Name, shots: [Name]) -> Version {
   var row = @groups.get(group) else Group.new()
   for name in shots {
     invariant every other: Name {
-      @shots.row(other) == (old @shots).row(other) or @shots.row(other)?.group == group
+      @shots.row(other) == (old @shots).row(other)
+        or ((old @shots).row(other) is none and @shots.row(other)?.group == group)
+    }
+
+    invariant if @groups.row(group) is some(was) {
+      identical(row, was) and identical(@shots, old @shots) or row.revision() > was.revision()
     }
 
     if @shots.get(name) is some(shot) {

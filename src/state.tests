@@ -29,14 +29,16 @@ fn nudge(edit state: State, seen: Version) {
 
 test "a version can't skip, go back or be reused" {
   expect is_allowed(state => nudge(edit state, 1))
-  expect not is_allowed(state => for seen in 1..3 { nudge(edit state, seen) })
-  expect not is_allowed(state => state.groups.put("a", Group.new()))
-  expect not is_allowed(state => state.groups.remove("a"))
-  expect not is_allowed(state => {
+
+  rule = "a version never skips, goes back or is reused"
+  expect rule_broken_by(state => for seen in 1..3 { nudge(edit state, seen) }) == rule
+  expect rule_broken_by(state => state.groups.put("a", Group.new())) == rule
+  expect rule_broken_by(state => state.groups.remove("a")) == rule
+  expect rule_broken_by(state => {
     var other = Group.new()
     other.apply(0, trim_of(:set, 3.0))
     state.groups.put("a", other)
-  })
+  }) == rule
 }
 
 test "a trim can't be left out of the log, or taken out of it" {
@@ -52,6 +54,27 @@ test "a shot can't be added or moved to a group that doesn't exist" {
   expect is_allowed(state => _ = state.add_shots("b", ["b1"]))
   expect rule_broken_by(state => state.shots.put(each("a1", "a2"), Shot { group: "b" }))
     == "a shot is only put in a group that exists"
+}
+
+test "a shot can't join or leave a group without its subscribers hearing" {
+  expect is_allowed(state => _ = state.add_shots("a", ["a1", "a2"]))
+  expect is_allowed(state => state.remove_shot("a1"))
+
+  rule = "a shot that joins or leaves raises the revision"
+  expect rule_broken_by(state => state.shots.put("a2", Shot { group: "a" })) == rule
+  expect rule_broken_by(state => state.shots.remove("a1")) == rule
+  expect rule_broken_by(state => {
+    _ = state.add_shots("b", ["b1"])
+    state.shots.put("a1", Shot { group: "b" })
+  }) == rule
+}
+
+test "a revision can't go back, even if the look and the version stay" {
+  expect rule_broken_by(state => {
+    var other = Group.new()
+    other.apply(0, trim_of(:set, 2.0))
+    state.groups.put("a", other)
+  }) == "each edit of a group raises its revision"
 }
 
 // ## Quotas
