@@ -123,12 +123,42 @@ pub fn State.shots_in(self, group: Name) -> List<Name> {
 // Puts shots in a group, which is created if it's new, and returns the group's version. It's safe
 // to repeat, since a shot that's already there is left alone.
 pub fn State.add_shots(edit self, group: Name, shots: [Name]) -> Version {
+  // The named shots are now in the group, and no shot has been moved, lost or made up.
+  claim if succeeds {
+    every name in shots { @shots.row(name)?.group == group }
+  }
+
+  claim if succeeds {
+    every name: Name {
+      @shots.row(name) == (old @shots).row(name)
+        or ((old @shots).row(name) is none and shots.has(name))
+    }
+  }
+
+  // Only a trim moves a look or a version, and a new group is neutral.
+  claim if succeeds { @groups.differs_only_at(old @groups, group) }
+  claim if succeeds {
+    @groups.row(group) is some(now)
+      and now.version == result
+      and has_same_look(now, (old @groups).row(group) else Group.new())
+  }
+
+  // An ADD that fits the quotas is accepted, unless one of its shots is in another group.
+  claim if (old self).has_room(group, shots.size) {
+    succeeds == every name in shots { ((old @shots).row(name)?.group else group) == group }
+  }
+
   if not @groups.has(group) and @groups.size() >= max_groups { fail Rejection.full }
   var row = @groups.get(group) else Group.new()
-  for name in shots {
+  for done, name in shots {
+    invariant every i in 0..done { @shots.row(shots[i])?.group == group }
+    invariant if (old self).has_room(group, shots.size) { @has_room(group, shots.size - done) }
+    invariant has_same_look(row, @groups.row(group) else Group.new())
     invariant every other: Name {
       @shots.row(other) == (old @shots).row(other)
-        or ((old @shots).row(other) is none and @shots.row(other)?.group == group)
+        or ((old @shots).row(other) is none
+          and @shots.row(other)?.group == group
+          and shots.has(other))
     }
 
     invariant if @groups.row(group) is some(was) {
@@ -154,11 +184,33 @@ pub fn State.add_shots(edit self, group: Name, shots: [Name]) -> Version {
 
 // The shot's group stays, even if it's now empty, so that its versions are never used again.
 pub fn State.remove_shot(edit self, name: Name) {
+  // Any shot can be removed. No other goes with it, and no look or version moves.
+  claim succeeds == ((old @shots).row(name) is not none)
+  claim if succeeds {
+    @shots.row(name) is none and @shots.differs_only_at(old @shots, name)
+  }
+
+  claim every group: Name {
+    if (old @groups).row(group) is some(was) {
+      @groups.row(group) is some(now) and has_same_look(now, was)
+    }
+  }
+
   shot = @shots.get(name) else fail Rejection.no_shot(name)
   var group = @groups.get(shot.group) else panic("a shot's group is never removed")
   group.note_shot_change()
   @groups.put(shot.group, group)
   @shots.remove(name)
+}
+
+spec fn State.has_room(self, group: Name, new_shots: Int) -> Bool {
+  (@groups.row(group) is not none or @groups.count_in(:all) < 10_000)
+    and @shots.count_in(:all) + new_shots <= 10_000
+    and @shots.rows_with(it => it.group, group).size() + new_shots <= 1_000
+}
+
+spec fn has_same_look(a: Group, b: Group) -> Bool {
+  a.version == b.version and identical(a.look, b.look)
 }
 
 // ## Trims
