@@ -14,7 +14,7 @@ pub fn looks(state: State, shots: [Name]) -> Text { shot_listing("OK", state.loo
 
 pub fn update(state: State, group: Name) -> Text {
   header = "UPDATE {group} {state.group(group).version}"
-  shot_listing(header, state.looks_of(state.shots_in(group)))
+  shot_listing(header, state.looks_in(group))
 }
 
 pub fn log_page(state: State, group: Name, after: Version) -> Text {
@@ -26,7 +26,7 @@ pub fn log_page(state: State, group: Name, after: Version) -> Text {
 }
 
 pub fn export(state: State) -> Text {
-  file = ccc.collection(state.looks_of(state.all_shots()))
+  file = ccc.collection(state.all_looks())
   "OK {file.count("\n")}\n{file}"
 }
 

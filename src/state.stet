@@ -112,14 +112,6 @@ pub fn State.count_shots(self) -> Size { @shots.size() }
 
 pub fn State.count_shots_in(self, group: Name) -> Int { @shots.count_by(it => it.group, group) }
 
-// Returns every shot, in the order of their names.
-pub fn State.all_shots(self) -> List<Name> { @shots.all().keys() }
-
-// Returns a group's shots, in the order of their names.
-pub fn State.shots_in(self, group: Name) -> List<Name> {
-  @shots.all_with_key(it => it.group, group).keys()
-}
-
 // Puts shots in a group, which is created if it's new, and returns the group's version. It's safe
 // to repeat, since a shot that's already there is left alone.
 pub fn State.add_shots(edit self, group: Name, shots: [Name]) -> Version {
@@ -278,6 +270,28 @@ pub fn State.looks_of(self, shots: [Name]) -> List<ShotLook> {
   shots.map(name => @look_of(name))
 }
 
+// Returns a group's shots, in the order of their names.
+pub fn State.looks_in(self, group: Name) -> List<ShotLook> {
+  // **A whole group.** It has each of the group's shots once, with the current look, and no others.
+  claim succeeds and @is_listing(result) and every shown in result { shown.group == group }
+  claim succeeds and every name: Name {
+    if @shots.row(name)?.group == group { lists(result, name) }
+  }
+
+  @looks_of(@shots.all_with_key(it => it.group, group).keys())
+}
+
+// Returns every shot, in the order of their names.
+pub fn State.all_looks(self) -> List<ShotLook> {
+  // **The whole day.** It has each shot once, with its group's current look, and no others.
+  claim succeeds and @is_listing(result)
+  claim succeeds and every name: Name {
+    if @shots.row(name) is not none { lists(result, name) }
+  }
+
+  @looks_of(@shots.all().keys())
+}
+
 fn State.look_of(self, name: Name) -> ShotLook {
   claim succeeds == (@shots.row(name) is not none)
   claim if succeeds { result.shot == name and @is_current(result) }
@@ -293,4 +307,15 @@ spec fn State.is_current(self, shown: ShotLook) -> Bool {
     and @groups.row(shown.group) is some(group)
     and group.version == shown.version
     and identical(group.look, shown.look)
+}
+
+// Whether these are current looks, with no shot twice.
+spec fn State.is_listing(self, looks: [ShotLook]) -> Bool {
+  every i in 0..looks.size {
+    @is_current(looks[i]) and every earlier in 0..i { looks[earlier].shot != looks[i].shot }
+  }
+}
+
+spec fn lists(looks: [ShotLook], shot: Name) -> Bool {
+  any shown in looks { shown.shot == shot }
 }
