@@ -5,11 +5,21 @@ import ./state { ShotLook }
 // A shot takes about 500 bytes, which are copied as the text grows.
 pub const memory_per_shot = 2048
 
+const opening = """
+  <?xml version="1.0" encoding="UTF-8"?>
+  <ColorCorrectionCollection xmlns="urn:ASC:CDL:v1.01">
+
+  """
+
+const closing = "</ColorCorrectionCollection>\n"
+
 pub fn collection(shots: [ShotLook]) -> Text {
-  var text = `<?xml version="1.0" encoding="UTF-8"?>` + "\n"
-  text.add(`<ColorCorrectionCollection xmlns="urn:ASC:CDL:v1.01">` + "\n")
+  // Each shot has one correction, in order, and there are no others.
+  claim result == opening + shots.flat_map(shot => correction(shot) + "\n") + closing
+
+  var text = Text(opening)
   for shot in shots { text.add("{correction(shot)}\n") }
-  text.add("</ColorCorrectionCollection>\n")
+  text.add(closing)
   text
 }
 

@@ -10,9 +10,21 @@ pub const memory_per_line = 1024
 
 pub const log_page_size = 1_000
 
-pub fn looks(state: State, shots: [Name]) -> Text { shot_listing("OK", state.looks_of(shots)) }
+pub fn looks(state: State, shots: [Name]) -> Text {
+  // A reply has a line for each look that was gathered, in order, and its header counts them.
+  claim if state.looks_of(shots) returns shown {
+    succeeds and result == "OK {shown.size}\n" + shot_lines(shown)
+  }
+
+  shot_listing("OK", state.looks_of(shots))
+}
 
 pub fn update(state: State, group: Name) -> Text {
+  // An update has the group's version, and a line for each of its shots.
+  claim if state.group(group) returns row and state.looks_in(group) returns shown {
+    succeeds and result == "UPDATE {group} {row.version} {shown.size}\n" + shot_lines(shown)
+  }
+
   header = "UPDATE {group} {state.group(group).version}"
   shot_listing(header, state.looks_in(group))
 }
@@ -26,16 +38,29 @@ pub fn log_page(state: State, group: Name, after: Version) -> Text {
 }
 
 pub fn export(state: State) -> Text {
+  // The export is the collection of every shot's look, after a count of its lines.
+  claim if state.all_looks() returns shown {
+    succeeds and result == "OK {ccc.collection(shown).count("\n")}\n{ccc.collection(shown)}"
+  }
+
   file = ccc.collection(state.all_looks())
   "OK {file.count("\n")}\n{file}"
 }
 
+spec fn shot_lines(shots: [ShotLook]) -> [u8] {
+  shots.flat_map(it => "{it.shot} {it.group} {it.version} {it.look.text()}\n".bytes)
+}
+
 fn shot_listing(header: Str, shots: [ShotLook]) -> Text {
+  claim result == "{header} {shots.size}\n" + shot_lines(shots)
+
   listing(header, shots.map(it => "{it.shot} {it.group} {it.version} {it.look.text()}"))
 }
 
 // The first line ends with the number of lines that follow it.
 fn listing(header: Str, lines: [Text]) -> Text {
+  claim result == "{header} {lines.size}\n" + lines.flat_map(line => line + "\n")
+
   var reply = "{header} {lines.size}\n"
   for line in lines { reply.add("{line}\n") }
   reply
