@@ -233,6 +233,36 @@ test "a colorist can follow several groups while trimming, and stop following on
   })
 }
 
+test "subscribing again sends the update again, and doesn't double the later ones" {
+  with_server(() => {
+    expect send("dit", "ADD sc12 12A") == "OK 0"
+    for _ in 0..2 {
+      expect send("monitor", "SUBSCRIBE sc12") == "OK\n{update("sc12", 0, "1.000000", ["12A"])}"
+    }
+
+    expect send("colorist", nudge_red("sc12", 0, "0.5")) == "OK 1"
+    expect receive("monitor") == update("sc12", 1, "1.500000", ["12A"])
+    expect send("monitor", "UNSUBSCRIBE sc12") == "OK"
+    expect send("colorist", nudge_red("sc12", 1, "0.5")) == "OK 2"
+    expect receive("monitor") == ""
+  })
+}
+
+test "a connection with 256 subscriptions can repeat one or swap one, but not add one" {
+  with_server(() => {
+    adds = List.filled_by(257, i => "ADD g{i} s{i}")
+    expect send("dit", adds.join("\n")).count("OK 0") == 257
+    subscribes = List.filled_by(256, i => "SUBSCRIBE g{i}")
+    expect send("monitor", subscribes.join("\n")).count("OK\nUPDATE") == 256
+
+    expect send("monitor", "SUBSCRIBE g256") == "ERR full"
+    expect send("monitor", "SUBSCRIBE g7") == "OK\n{update("g7", 0, "1.000000", ["s7"])}"
+    expect send("other", "SUBSCRIBE g256").starts_with("OK\n")
+    expect send("monitor", "UNSUBSCRIBE g7") == "OK"
+    expect send("monitor", "SUBSCRIBE g256") == "OK\n{update("g256", 0, "1.000000", ["s256"])}"
+  })
+}
+
 test "a trim that lands as a monitor subscribes isn't missed" {
   with_server(() => {
     expect send("dit", "ADD sc12 12A") == "OK 0"
