@@ -442,6 +442,66 @@ test "a line that's too long closes the connection" {
   })
 }
 
+// Reads whatever the named connection has been sent, to see whether the server has closed it.
+fn is_closed(connection: Str) -> Bool { write_bytes(connection, [], 100ms).is_closed() }
+
+test "a connection with no subscription is closed after an hour of silence, and no sooner" {
+  with_server(() => {
+    expect send("client", "ADD sc12 12A") == "OK 0"
+    match each("never subscribed", "was refused", "unsubscribed") {
+      "was refused" => expect send("client", "SUBSCRIBE sc99") == "ERR no_group sc99"
+      "unsubscribed" => {
+        expect send("client", "SUBSCRIBE sc12").starts_with("OK\n")
+        wait(2h)
+        expect send("client", "UNSUBSCRIBE sc12") == "OK"
+      }
+      else => {}
+    }
+
+    wait(59m)
+    expect not is_closed("client")
+    wait(2m)
+    expect is_closed("client")
+  })
+}
+
+type Client = colorist | quiet_monitor | busy_monitor
+
+test "a request has 30 seconds to arrive, whether it stalls or trickles" {
+  with_server(() => {
+    client = each(Client.all)
+    trickles = each(false, true)
+    expect send("client", "ADD sc12 12A") == "OK 0"
+    if client is not :colorist { expect send("client", "SUBSCRIBE sc12").starts_with("OK\n") }
+
+    expect write_bytes("client", "GET 12A", 100ms).bytes() == ""
+    for seen in 0..4 {
+      wait(6500ms)
+      if client is :busy_monitor {
+        expect send("ann", nudge_red("sc12", seen, "1")) == "OK {seen + 1}"
+      }
+
+      expect not write_bytes("client", if trickles { " " } else { "" }, 100ms).is_closed()
+    }
+
+    wait(6s)
+    expect is_closed("client")
+  })
+}
+
+test "a monitor that leaves its updates unread is closed after a minute, and no sooner" {
+  with_server(() => {
+    shots = List.filled_by(1000, i => "s{i}")
+    expect send("dit", "ADD big {shots.join(" ")}") == "OK 0"
+    expect send("monitor", "SUBSCRIBE big").starts_with("OK\n")
+    expect send("colorist", nudge_red("big", 0, "1")) == "OK 1"
+
+    unread_for = each(55s, 65s)
+    wait(unread_for)
+    expect is_closed("monitor") == (unread_for > 1m)
+  })
+}
+
 test "a shutdown doesn't wait for an idle client or a subscriber" {
   with_server(() => {
     expect send("dit", "ADD sc12 12A") == "OK 0"
