@@ -330,6 +330,82 @@ test "a monitor that stops reading holds nobody up, and then skips to the latest
   })
 }
 
+// ## Subscribers and a bad disk
+
+fn subscribe_to_sc12() {
+  expect send("dit", "ADD sc12 12A") == "OK 0"
+  expect send("monitor", "SUBSCRIBE sc12") == "OK\n{update("sc12", 0, "1.000000", ["12A"])}"
+}
+
+test "nobody is shown a trim while it waits for a slow disk" {
+  with_server(() => {
+    subscribe_to_sc12()
+    exported = send("post", "EXPORT")
+    set_disk_fault(:slow(20s))
+    expect write_bytes("colorist", "{nudge_red("sc12", 0, "0.5")}\n", 1s).bytes() == ""
+
+    expect receive("monitor") == ""
+    expect send("late", "SUBSCRIBE sc12") == "OK\n{update("sc12", 0, "1.000000", ["12A"])}"
+    expect send("asker", "GET 12A") == "OK 1\n12A sc12 0 {neutral}"
+    expect send("post", "LOG sc12 0") == "OK 0"
+    expect send("post", "EXPORT") == exported
+
+    wait(20s)
+    expect receive("colorist") == "OK 1"
+    for name in ["monitor", "late"] {
+      expect receive(name) == update("sc12", 1, "1.500000", ["12A"])
+    }
+  })
+}
+
+test "a subscriber isn't sent a trim that a full disk refused, and still gets the next" {
+  with_server(() => {
+    subscribe_to_sc12()
+    set_disk_fault(:full)
+    expect send("colorist", nudge_red("sc12", 0, "0.5")) == "ERR not_saved"
+    expect receive("monitor") == ""
+
+    set_disk_fault(:ok)
+    expect send("colorist", nudge_red("sc12", 0, "0.25")) == "OK 1"
+    expect receive("monitor") == update("sc12", 1, "1.250000", ["12A"])
+  })
+}
+
+test "a subscriber isn't sent a trim whose sync failed" {
+  with_server(() => {
+    subscribe_to_sc12()
+    set_disk_fault(:error)
+    expect send("colorist", nudge_red("sc12", 0, "0.5")) == "ERR maybe_saved"
+    expect receive("monitor") == ""
+  })
+}
+
+test "whatever fails, what a subscriber was shown survives a power failure" {
+  with_server(() => {
+    subscribe_to_sc12()
+    (request, changed) = each(
+      (nudge_red("sc12", 0, "0.5"), update("sc12", 1, "1.500000", ["12A"])),
+      ("ADD sc12 12B", update("sc12", 0, "1.000000", ["12A", "12B"])),
+      ("REMOVE 12A", update("sc12", 0, "1.000000", [])),
+    )
+    (reply, during) = simulate(
+      () => tasks.all(() => send("colorist", request), () => write_bytes("monitor", [], 1s))
+    )
+    later = write_bytes("monitor", [], 1s)
+    pushed = Text((during.bytes() + later.bytes()).utf8_lossy().trim_suffix("\n"))
+    was_dropped = during.is_closed() or later.is_closed()
+    expect pushed == "" or pushed == changed
+    if reply.starts_with("OK") and not was_dropped { expect pushed == changed }
+
+    power_loss()
+    start([])
+    saved = send("restarted", "SUBSCRIBE sc12").trim_prefix("OK\n")
+    expect saved == changed or saved == update("sc12", 0, "1.000000", ["12A"])
+    if pushed == changed or reply.starts_with("OK") { expect saved == changed }
+    if reply == "ERR not_saved" { expect saved != changed }
+  })
+}
+
 // ## The session log
 
 test "the log has each of a group's accepted trims, with its time and the look that it left" {
