@@ -1,5 +1,7 @@
 // Generated requests go through the parser, the state and the replies, and are compared with a
 // plain model. The model keeps a look and a version for every shot, and counts in whole tenths.
+import server/scenarios { close, power_loss, start, write_bytes }
+import ./main
 import ./names { Name }
 import ./protocol { Request, parse }
 import ./replies
@@ -163,6 +165,8 @@ fn Model.reads(self) -> List<(Text, Text)> {
   reads
 }
 
+// ## Without a network, which is quick enough for many long runs
+
 // Runs a request as talk.stet does, on a draft that's dropped if the request is refused.
 fn run(edit saved: State, line: Str) -> Text {
   var draft = copy saved
@@ -200,4 +204,60 @@ test "replies agree with a model that keeps a look for each shot" (steps: List<S
       expect replies.update(saved, Name(group.name)) == update
     }
   }
+}
+
+// ## The whole server, with a monitor that subscribes and a power supply that fails
+
+type Event = request(Step) | subscribe(GroupName) | unsubscribe(GroupName) | power_loss
+type Events = List<Event> where it.size <= 24
+
+fn send(connection: Str, request: Str) -> Text {
+  write_bytes(connection, "{request}\n", 10s).bytes().utf8_lossy()
+}
+
+fn pushed() -> Text { write_bytes("monitor", [], 100ms).bytes().utf8_lossy() }
+
+// The monitor is pushed an update just when a group that it follows would look different.
+fn expect_step(edit model: Model, step: Step, followed: Set<GroupName>) {
+  before = copy model
+  (request, reply) = model.take_step(step)
+  expect send("colorist", request) == reply
+
+  changed = followed.filter(group => model.update(group) != before.update(group))
+  expect pushed() == changed.filter_map(group => model.update(group)).join("")
+}
+
+test "the server and its pushed updates agree with the model" (events: Events) with scenarios {
+  scenarios.run(main.main, settings: ["--listen", "127.0.0.1:8090"], () => {
+    var model = Model {}, followed = Set<GroupName>()
+    for event in [Event.request(:add_two(:a, :y, :x)), :subscribe(:a)] + events {
+      match event {
+        :request(step) => expect_step(edit model, step, followed)
+        :subscribe(group) => {
+          reply = send("monitor", "SUBSCRIBE {group.name}")
+          if model.update(group) is some(update) {
+            expect reply == "OK\n{update}"
+            followed.add(group)
+          } else {
+            expect reply == "ERR no_group {group.name}\n"
+          }
+        }
+        :unsubscribe(group) => {
+          expect send("monitor", "UNSUBSCRIBE {group.name}") == "OK\n"
+          followed.swap_remove(group)
+        }
+        :power_loss => {
+          power_loss()
+          start([])
+          for name in ["colorist", "monitor"] { close(name) }
+          followed = Set()
+        }
+      }
+
+      reads = model.reads()
+      expect without_times(send("colorist", reads.map(it => it.0).join("\n")))
+        == reads.map(it => it.1).join("")
+      expect pushed() == ""
+    }
+  })
 }
