@@ -1,5 +1,5 @@
 // Colorists race on the real store, over a simulated disk that fails, while the text that a monitor
-// would be sent is checked at every step.
+// would be sent, or the export, is checked at every step.
 import sim
 import system { FakeDisk }
 import tasks
@@ -57,16 +57,52 @@ fn nothing_is_mixed() -> Bool {
 expect not is_unmixed("OK 2\na1 a 1 2.000000\na2 a 0 1.000000")
 expect not is_unmixed("OK 2\na1 a 1 2.000000\na2 a 1 1.000000")
 
-test "at no step does a group show mixed versions" {
-  with saved_state.Store = database.open_in("day") {
-    add("a", ["a1", "a2"])
-    add("b", ["b1", "b2"])
-    always(nothing_is_mixed, () => simulate(() => {
-      _ = tasks.all(
-        () => tasks.map(group_names, group => nudge(group) and nudge(group)),
-        () => nudge("a"),
-        () => add("a", ["a3"]) catch _ {},
-      )
-    }))
+// Whether the export has each shot once, at its group's version, and with just that many nudges.
+fn export_is_unmixed() -> Bool {
+  state = database.state()
+  {
+    corrections = export(state).split_text("<ColorCorrection id=").list()
+    shots = if state.count_shots() == 4 {
+      ["a1", "a2", "b1", "b2"]
+    } else {
+      ["a1", "a2", "a3", "b1", "b2"]
+    }
+
+    if corrections.size != shots.size + 1 { return false }
+    for at, shot in shots {
+      group = Name(shot[..1])
+      version = state.group(group).version
+      text = corrections[at + 1]
+      if not (text.starts_with("\"{shot}\"")
+          and text.contains(">group {group}, version {version}<")
+          and text.contains("<Slope>{version + 1}.000000 ")) {
+        return false
+      }
+    }
+
+    true
+  } catch _ {
+    false
   }
+}
+
+fn race_while_checking(check: concurrent fn() -> Bool) {
+  add("a", ["a1", "a2"])
+  add("b", ["b1", "b2"])
+  always(check, () => simulate(() => {
+    _ = tasks.all(
+      () => tasks.map(group_names, group => nudge(group) and nudge(group)),
+      () => nudge("a"),
+      () => add("a", ["a3"]) catch _ {},
+    )
+  }))
+}
+
+// These are two tests, since one that checked both would be too slow to get every fault.
+test "at no step does a group show mixed versions" {
+  with saved_state.Store = database.open_in("day") { race_while_checking(nothing_is_mixed) }
+}
+
+test "at no step does the export mix versions or leave out a shot" {
+  with saved_state.Store = database.open_in("day") { race_while_checking(export_is_unmixed) }
 }
