@@ -433,6 +433,18 @@ test "the log has each of a group's accepted trims, with its time and the look t
   })
 }
 
+test "updates and the export list shots in byte order, and leave out a removed one" {
+  with_server(() => {
+    expect send("dit", "ADD sc1 b a9 gone B a10 _ 9 -") == "OK 0"
+    expect send("dit", "REMOVE gone") == "OK"
+
+    in_order: List<Str> = ["-", "9", "B", "_", "a10", "a9", "b"]
+    expect send("monitor", "SUBSCRIBE sc1") == "OK\n{update("sc1", 0, "1.000000", in_order)}"
+    file = send("post", "EXPORT")
+    expect file.split_text("id=\"").list()[1..].map(rest => rest.cut('"').0) == in_order
+  })
+}
+
 test "the export has every shot's final look" {
   with_server(() => {
     expect send("dit", "EXPORT").starts_with("OK 3\n")

@@ -2,3 +2,29 @@ test "no text after a command makes it an unknown one" (rest: Text) {
   verb = each("ADD", "REMOVE", "GET", "SET", "NUDGE", "SUBSCRIBE", "UNSUBSCRIBE", "LOG", "EXPORT")
   _ = parse("{verb} {rest}") catch reason { expect reason is not :unknown }
 }
+
+test "a name has 1 to 64 characters" {
+  expect parse("REMOVE {"n".repeat(each(1, 64))}") succeeds
+  expect parse("REMOVE {"n".repeat(65)}") fails Rejection.bad_name
+}
+
+// A name goes into the export's XML unescaped, so no other character may get in.
+test "a name has only letters, digits, underscores, hyphens and dots" {
+  allowed = "ABCDEFGHIJKLMNOPQRSTUVWXYZabcdefghijklmnopqrstuvwxyz0123456789_-."
+  for byte in 0..128 {
+    expect (Name.of("a{Char(u8(byte))}z") is not none) == allowed.bytes.has(u8(byte))
+  }
+
+  expect parse(each("ADD é a", "ADD a é", "SUBSCRIBE é", "LOG é 0")) fails Rejection.bad_name
+}
+
+test "a request names at most 1,000 shots" {
+  start = each("GET", "ADD sc12")
+  expect parse(start + " s".repeat(1000)) succeeds
+  expect parse(start + " s".repeat(1001)) fails Rejection.args
+}
+
+test "an empty line, a lowercase command and bytes that aren't text are all unknown" {
+  expect parse(each("", " ", "export", "Get 12A")) fails Rejection.unknown
+  expect parse(concat(["GET ", [0xff]])) fails Rejection.unknown
+}
