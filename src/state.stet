@@ -214,6 +214,12 @@ pub fn State.trim(edit self, name: Name, seen: Version, trim: Trim, now: Moment)
   claim if succeeds { result == seen + 1 and @groups.row(name)?.version == result }
   claim if succeeds { @groups.differs_only_at(old @groups, name) }
   claim if fails { identical(self, old self) }
+  claim identical(@shots, old @shots)
+
+  // A stale trim is told the version that's saved.
+  claim if (old @groups).row(name) is some(was) and was.version != seen {
+    fails Rejection(:stale(current)) and current == was.version
+  }
 
   // A valid trim from the current version is always accepted, and its look is the one that's saved.
   claim if (old @groups).row(name) is some(was) and was.version == seen {
