@@ -17,7 +17,7 @@
 7. The export has every shot, with exactly the values that the monitors show.
 
 ## Other rules
-- Every value is rounded to six decimal places when a trim is applied, so a nudge of less than half a millionth has no effect.
+- Every value is rounded to six decimal places when a trim is applied, before its range is checked. So a nudge of less than half a millionth has no effect.
 - A trim that leaves the values as they were still raises the version.
 - Adding or removing a shot doesn't change a version, so two updates in a row may have the same one.
 - A group is never removed, even when it's empty, so none of its versions is used twice.

@@ -63,13 +63,26 @@ To save the day's looks, in bash:
 
 ## What's proved
 These take the library's store to work as it's documented.
-- **Shots are never mixed.** In the looks that are gathered for one reply, update or export, two shots of a group have the same version and values, which are their group's current ones. Listing a group's or the day's shots, and writing the looks as text, are only tested.
+- **Shots are never mixed.** In one reply, update or export, two shots of a group have the same version and values, which are their group's current ones.
+- **No shot is left out.** An update has one line for each of its group's shots, and the export has one correction for each of the day's. Neither has any others. A GET has a line for each shot that it names, in that order.
 - **An accepted trim raises its group's version by exactly one,** and changes no other group. No saved change skips a version, takes one back, or alters a look without raising it.
 - **A trim that names any other version changes nothing,** and is refused with the current one. A trim that names the current version is accepted if the look that it gives is in range.
-- **No look has a slope or a power below zero, or a saturation outside 0 to 4.** A nudge adds each of its numbers to the matching one, rounds to six places and stops at those bounds, which never get it refused.
+- **No look has a slope or a power below zero, or a saturation outside 0 to 4.** A nudge adds each of its numbers to the matching one, rounds to six places and stops at those bounds, which never get it refused. A SET leaves just its own numbers, rounded to six places, and is refused if one of those is out of range.
 - **Each trim's look is in the session log,** and nothing there is changed or removed.
+- **ADD and REMOVE affect just the shots that they name,** and move no look or version. Any shot can be removed. An ADD is accepted if none of its shots is in another group, and there would be room even if all of them were new.
+- **Every shot's group exists,** in any data that this server has saved.
+- **Each saved change to a group's look or shots makes an update due** for its subscribers, and so does subscribing, even again. A connection can subscribe to any 256 groups, and can still repeat one of those.
 
-The rules on saved versions and on the log are also checked at every change.
+The store also checks every change as the server runs, and saves nothing if it breaks the rules on versions, on the log, on a shot's group existing, or on making an update due. Each look's bounds are checked as it's loaded.
+
+The proofs start from a request that has been parsed. They end at the text of a reply, but don't cover how a look's numbers are written, or what's inside one of the export's corrections. Nor do they cover the code that runs a connection, which saves a change before confirming it, and sends the updates that are due.
 
 ## What's only tested
-Parsing, the values that a SET leaves, adding and removing shots, subscriptions, the quotas, and the text of replies and the export. Simulations check that confirmed trims survive crashes, power failures and a bad disk, and that no group is mixed at any step while colorists race. The export has been read by an XML parser, but not by a real grading suite.
+- Parsing, refusals at the quotas, the order of shots in an update or the export, LOG's replies, and the timeouts.
+- That the export has the same numbers as the monitors. It has been read by an XML parser, but not by a real grading suite.
+- That a subscriber ends up on the latest look, and that a stuck one holds nobody up.
+- That a confirmed trim is never lost, and that no monitor is shown one that could be. Simulations try crashes, power failures, and a disk that's slow, full or failing.
+
+Generated requests are run on the whole server, and its replies, pushed updates, log and export are compared with a plain model. Two simulations check at every step that no group is mixed, for monitors and in the export, while colorists race.
+
+Nothing tests `ERR busy`, or `ERR not_saved` when the session log has really filled the memory.
