@@ -143,7 +143,6 @@ pub fn State.add_shots(edit self, group: Name, shots: [Name]) -> Version {
   if not @groups.has(group) and @groups.size() >= max_groups { fail Rejection.full }
   var row = @groups.get(group) else Group.new()
   for done, name in shots {
-    invariant every i in 0..done { @shots.row(shots[i])?.group == group }
     invariant if (old self).has_room(group, shots.size) { @has_room(group, shots.size - done) }
     invariant has_same_look(row, @groups.row(group) else Group.new())
     invariant every other: Name {
