@@ -53,7 +53,7 @@ An update is `UPDATE GROUP VERSION N` and N shot lines, one for each of the grou
 | `ERR maybe_saved` | The disk failed as the change was saved |
 | `ERR unknown`, `ERR too_long`, `ERR busy` | The line isn't a command, it's over 65,130 bytes, or the server is overloaded. The connection is then closed |
 
-A refused request changes nothing. After `ERR maybe_saved` or a lost connection, it's safe to send the same trim again, since it's stale if it landed. `LOG` shows what did.
+A refused request changes nothing. After `ERR maybe_saved` or a lost connection, it's safe to send the same trim again, since it's stale if it landed. Once that's been answered, `LOG` shows what did.
 
 To save the day's looks, in bash:
 

@@ -150,15 +150,35 @@ test "whatever fails, a trim lands whole or not at all, and sending it again is 
     reply = simulate(() => send("colorist", nudge_red("sc12", 0, "0.5")))
 
     trimmed = "OK 2\n12A sc12 1 {with_red("1.500000")}\n12B sc12 1 {with_red("1.500000")}"
-    shown = send("monitor", "GET 12A 12B")
+    var shown = send("monitor", "GET 12A 12B")
+    untrimmed = "OK 2\n12A sc12 0 {neutral}\n12B sc12 0 {neutral}"
+    if reply == "" and shown == untrimmed {
+      wait(10s)  // A trim whose connection was lost may still be on its way to the disk.
+      shown = send("monitor", "GET 12A 12B")
+    }
+
     was_saved = shown == trimmed
-    expect was_saved or shown == "OK 2\n12A sc12 0 {neutral}\n12B sc12 0 {neutral}"
+    expect was_saved or shown == untrimmed
     if reply == "OK 1" { expect was_saved }
     if reply == "ERR not_saved" { expect not was_saved }
 
     expect send("again", nudge_red("sc12", 0, "0.5"))
       == if was_saved { "ERR stale 1" } else { "OK 1" }
     expect send("monitor", "GET 12A 12B") == trimmed
+  })
+}
+
+test "a trim that's sent again while the first is still being saved lands only once" {
+  with_server(() => {
+    expect send("dit", "ADD sc12 12A") == "OK 0"
+    set_disk_fault(:slow(5s))
+    expect write_bytes("lost", "{nudge_red("sc12", 0, "0.5")}\n", 1s).bytes() == ""
+    close("lost")
+    expect send("again", "LOG sc12 0") == "OK 0"
+
+    expect send("again", nudge_red("sc12", 0, "0.5")) == "ERR stale 1"
+    expect send("again", "LOG sc12 0").starts_with("OK 1\n")
+    expect send("again", "GET 12A") == "OK 1\n12A sc12 1 {with_red("1.500000")}"
   })
 }
 
