@@ -1,44 +1,13 @@
 #!/usr/bin/env python3
 # Sends the built server its largest requests, and races colorists against monitors on real
-# sockets. The test runner sets PROGRAM and PORT.
-import os
+# sockets.
 import socket
-import subprocess
 from concurrent.futures import ThreadPoolExecutor
 from xml.etree import ElementTree
 
-PORT = int(os.environ["PORT"])
+from harness import WIDEST, Client, expect, long_name, running_server
+
 NEUTRAL = " ".join(["1.000000"] * 3 + ["0.000000"] * 3 + ["1.000000"] * 4)
-WIDEST = " ".join(["1000000.000000"] * 3 + ["-1000000.000000"] * 3 + ["1000000.000000"] * 3 + ["4.000000"])
-
-
-class Client:
-    def __init__(self):
-        self.socket = socket.create_connection(("127.0.0.1", PORT), timeout=120)
-        self.input = self.socket.makefile("r")
-
-    def line(self):
-        line = self.input.readline()
-        assert line.endswith("\n"), "the server closed the connection"
-        return line[:-1]
-
-    def ask(self, request):
-        self.socket.sendall(f"{request}\n".encode())
-        return self.line()
-
-    def lines_after(self, header):
-        return [self.line() for _ in range(int(header.split()[-1]))]
-
-    def listing(self, request):
-        return self.lines_after(self.ask(request))
-
-
-def expect(actual, expected):
-    assert actual == expected, f"got {str(actual)[:300]}, and not {str(expected)[:300]}"
-
-
-def long_name(name):
-    return name.ljust(64, "_")
 
 
 def race_colorists_against_monitors(trims_each=600):
@@ -141,14 +110,8 @@ def subscribe_to_the_most_groups(spare_shot):
     expect(monitor.line(), "UPDATE empty255 1 0")
 
 
-command = [os.environ["PROGRAM"], "--listen", f"127.0.0.1:{PORT}", "--data", "day"]
-server = subprocess.Popen(command, stdout=subprocess.PIPE)
-try:
-    assert server.stdout.readline(), "the server didn't start"
+with running_server("day"):
     race_colorists_against_monitors()
     all_shots = fill_with_shots()
     export_at_once(all_shots)
     subscribe_to_the_most_groups(all_shots[0])
-finally:
-    server.terminate()
-expect(server.wait(30), 0)

@@ -1,0 +1,49 @@
+# What the Python scripts share. The test runner sets PROGRAM and PORT.
+import os
+import socket
+import subprocess
+from contextlib import contextmanager
+
+PORT = int(os.environ["PORT"])
+WIDEST = " ".join(["1000000.000000"] * 3 + ["-1000000.000000"] * 3 + ["1000000.000000"] * 3 + ["4.000000"])
+
+
+@contextmanager
+def running_server(folder, **settings):
+    command = [os.environ["PROGRAM"], "--listen", f"127.0.0.1:{PORT}", "--data", folder]
+    server = subprocess.Popen(command, stdout=subprocess.PIPE, env=os.environ | settings)
+    try:
+        assert server.stdout.readline(), "the server didn't start"
+        yield
+    finally:
+        server.terminate()
+    expect(server.wait(30), 0)
+
+
+class Client:
+    def __init__(self):
+        self.socket = socket.create_connection(("127.0.0.1", PORT), timeout=120)
+        self.input = self.socket.makefile("r")
+
+    def line(self):
+        line = self.input.readline()
+        assert line.endswith("\n"), "the server closed the connection"
+        return line[:-1]
+
+    def ask(self, request):
+        self.socket.sendall(f"{request}\n".encode())
+        return self.line()
+
+    def lines_after(self, header):
+        return [self.line() for _ in range(int(header.split()[-1]))]
+
+    def listing(self, request):
+        return self.lines_after(self.ask(request))
+
+
+def expect(actual, expected):
+    assert actual == expected, f"got {str(actual)[:300]}, and not {str(expected)[:300]}"
+
+
+def long_name(name):
+    return name.ljust(64, "_")
