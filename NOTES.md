@@ -28,4 +28,4 @@
 - Updates and the export list shots in the byte order of their names. The log's times are in UTC.
 - A group has to exist before it's subscribed to. Subscribing again sends its update again.
 - A connection with no subscription is closed after an hour of silence. Any connection is closed if a request takes 30 seconds to arrive, or if it reads nothing for a minute while the server has more to send than the network will hold.
-- The session log has no quota. Trims get `ERR not_saved` once it fills the server's memory or disk.
+- The session log has no quota. Trims get `ERR not_saved` once it fills the disk, or its share of the memory, which is 70% less about 30 MB. Reads and the export still work then. So do ADD and REMOVE, unless it's the disk that's full.

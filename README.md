@@ -8,6 +8,8 @@ Build it with `stet build`, and start it with a folder for the shooting day:
 
 Starting it again on the same folder carries on that day's session. There's no sign-in or encryption, so listen only on a network that you trust.
 
+The session log is kept in memory too. Give the server at least 64 MB, and 200 MB more for each million trims in a day.
+
 ## The protocol
 A request is one line of words. Here `>` marks what a client sends:
 
@@ -82,7 +84,8 @@ The proofs start from a request that has been parsed. They end at the text of a 
 - That the export has the same numbers as the monitors. It has been read by an XML parser, but not by a real grading suite.
 - That a subscriber ends up on the latest look, and that a stuck one holds nobody up.
 - That a confirmed trim is never lost, and that no monitor is shown one that could be. Simulations try crashes, power failures, and a disk that's slow, full or failing.
+- That every read still works, at its largest, once the session log has filled the memory.
 
 Generated requests are run on the whole server, and its replies, pushed updates, log and export are compared with a plain model. Two simulations check at every step that no group is mixed, for monitors and in the export, while colorists race.
 
-Nothing tests `ERR busy`, or `ERR not_saved` when the session log has really filled the memory.
+Nothing tests `ERR busy`.

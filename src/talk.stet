@@ -1,13 +1,17 @@
 // Handles one connection. A write gets its reply only once it's on disk.
 import error
 import net
+import server/config
 import server/listener
 import server/rules
 import ./ccc
+import ./groups { Version }
+import ./looks { Trim }
+import ./names { Name }
 import ./protocol { Request }
 import ./rejection { Rejection }
 import ./replies
-import ./state { database }
+import ./state { database, max_shots }
 import ./subscriptions { Subscriptions }
 
 pub const options: listener.Options = listener.Options {
@@ -31,6 +35,10 @@ pub fn handle_connection(edit connection: listener.Connection) {
         Rejection(:unknown) => return connection.send(Rejection.unknown.reply())
         Rejection(reason) => reason.reply()
         listener.EndReason(reason) => fail reason
+        LogIsFull(_) => {
+          Log.line("can't save a trim: the session log has filled its share of the memory")
+          "ERR not_saved\n"
+        }
         error.Error(failure) => {
           Log.line("can't save a change: {failure}")
           if failure.had_no_effect() { "ERR not_saved\n" } else { "ERR maybe_saved\n" }
@@ -75,11 +83,7 @@ fn respond(
       database.change(rules.no_caller(), (state, _) => state.remove_shot(shot))
       "OK\n"
     }
-    :trim(group, seen, trim) => {
-      version =
-        database.change(rules.no_caller(), (state, tx) => state.trim(group, seen, trim, tx.now))
-      "OK {version}\n"
-    }
+    :trim(group, seen, trim) => "OK {save_trim(group, seen, trim)}\n"
     :get(shots) => {
       connection.reserve_memory(shots.size * replies.memory_per_line)
       replies.looks(database.state(), shots)
@@ -101,6 +105,23 @@ fn respond(
       "OK\n"
     }
   }
+}
+
+// The session log is the only table with no quota, so it has to leave this much memory free. That's
+// enough for the largest reply, which is an export, and for 1 KB to store each shot and a group.
+const memory_kept_from_log = max_shots * (ccc.memory_per_shot + 1024)
+
+type LogIsFull {}
+
+fn save_trim(group: Name, seen: Version, trim: Trim) -> Version {
+  has_room = config.has_memory_for_growth(memory_kept_from_log)
+  database.change(rules.no_caller(), (state, tx) => {
+    version = state.trim(group, seen, trim, tx.now)
+
+    // This comes second, so that the repeat of a trim that landed is still told that it's stale.
+    if not has_room { fail LogIsFull {} }
+    version
+  })
 }
 
 // The listener calls this whenever a connection ends, unless handle_connection returned normally.
