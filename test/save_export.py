@@ -1,0 +1,29 @@
+#!/usr/bin/env python3
+# Runs README.md's commands for saving the day's looks, over a file that was saved earlier.
+import socket
+import subprocess
+from pathlib import Path
+
+from harness import expect
+
+README = Path(__file__).parent.parent / "README.md"
+COMMANDS = README.read_text().split("To save the day's looks, in bash:")[1].split("\n\n")[1]
+SAVED = Path("day-01.ccc")
+EARLIER = "the export from lunchtime\n"
+
+
+def save_from_stand_in(reply):
+    """Returns whether the commands succeeded and what they left, if a server sends just this."""
+    SAVED.write_text(EARLIER)
+    with socket.create_server(("127.0.0.1", 0)) as stand_in:
+        stand_in.settimeout(60)
+        commands = COMMANDS.replace("9000", str(stand_in.getsockname()[1]))
+        bash = subprocess.Popen(["bash", "-c", commands], stderr=subprocess.DEVNULL)
+        connection, _ = stand_in.accept()
+        with connection, connection.makefile("r") as requests:
+            expect(requests.readline(), "EXPORT\n")
+            connection.sendall(reply.encode())
+    return bash.wait(60) == 0, SAVED.read_text()
+
+
+expect(save_from_stand_in("ERR busy\n"), (False, EARLIER))
