@@ -1,10 +1,11 @@
 #!/usr/bin/env python3
-# Runs README.md's commands for saving the day's looks, over a file that was saved earlier.
+# Runs README.md's commands for saving the day's looks, over a file that was saved earlier. They
+# have to save the whole export, or else fail and leave that file as it was.
 import socket
 import subprocess
 from pathlib import Path
 
-from harness import expect
+from harness import PORT, Client, expect, running_server
 
 README = Path(__file__).parent.parent / "README.md"
 COMMANDS = README.read_text().split("To save the day's looks, in bash:")[1].split("\n\n")[1]
@@ -26,4 +27,16 @@ def save_from_stand_in(reply):
     return bash.wait(60) == 0, SAVED.read_text()
 
 
-expect(save_from_stand_in("ERR busy\n"), (False, EARLIER))
+with running_server("day"):
+    client = Client()
+    expect(client.ask("ADD sc12 12A"), "OK 0")
+    lines = client.listing("EXPORT")
+    export = "".join(f"{line}\n" for line in lines)
+    SAVED.write_text(EARLIER)
+    subprocess.run(["bash", "-c", COMMANDS.replace("9000", str(PORT))], check=True, timeout=60)
+    expect(SAVED.read_text(), export)
+
+whole_reply = f"OK {len(lines)}\n{export}"
+expect(save_from_stand_in(whole_reply), (True, export))
+for bad_reply in [whole_reply[:size] for size in range(len(whole_reply))] + ["ERR busy\n"]:
+    expect((bad_reply, *save_from_stand_in(bad_reply)), (bad_reply, False, EARLIER))
