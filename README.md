@@ -61,7 +61,11 @@ To save the day's looks, in bash:
 
     exec 3<> /dev/tcp/127.0.0.1/9000
     echo EXPORT >&3
-    read -r _ lines <&3 && head -n "$lines" <&3 > day-01.ccc
+    read -r status lines <&3 && [ "$status" = OK ] &&
+      head -n "$lines" <&3 > day-01.part && [ "$(wc -l < day-01.part)" -eq "$lines" ] &&
+      mv day-01.part day-01.ccc || { echo "The export wasn't saved" >&2; false; }
+
+That replaces day-01.ccc only if the whole export arrived.
 
 ## What's proved
 These take the library's store to work as it's documented.
