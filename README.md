@@ -41,7 +41,7 @@ VALUES is ten numbers: the red, green and blue slopes, then the three offsets, t
 | `LOG GROUP VERSION` | Lists the group's next 1,000 trims after that version, each with the look that it left | `OK N`, and N lines of `VERSION TIME set\|nudge VALUES` |
 | `EXPORT` | Writes every shot's current look as a .ccc file | `OK N`, and the file's N lines |
 
-An update is `UPDATE GROUP VERSION N` and N shot lines, one for each of the group's shots. It may come between two replies, but never inside one. A monitor that falls behind skips to the latest version.
+An update is `UPDATE GROUP VERSION N` and N shot lines, one for each of the group's shots. It may come between two replies, but never inside one. A monitor that falls behind first gets the updates that the network already holds, which can be thousands, and then skips to the latest version. So it should read all that has arrived before it draws.
 
 | Error | Meaning |
 |-|-|
@@ -68,7 +68,7 @@ To save the day's looks, in bash:
 That replaces day-01.ccc only if the whole export arrived.
 
 ## What's proved
-These take the library's store to work as it's documented.
+These take the library's store to work as it's documented. A change that they call accepted can still be refused if the disk or memory is full or failing.
 - **Shots are never mixed.** In one reply, update or export, two shots of a group have the same version and values, which are their group's current ones.
 - **No shot is left out.** An update has one line for each of its group's shots, and the export has one correction for each of the day's. Neither has any others. A GET has a line for each shot that it names, in that order.
 - **An accepted trim raises its group's version by exactly one,** and changes no other group. No saved change skips a version, takes one back, or alters a look without raising it.
@@ -81,7 +81,10 @@ These take the library's store to work as it's documented.
 
 The store also checks every change as the server runs, and saves nothing if it breaks the rules on versions, on the log, on a shot's group existing, or on making an update due. Each look's bounds are checked as it's loaded.
 
-The proofs start from a request that has been parsed. They end at the text of a reply, but don't cover how a look's numbers are written, or what's inside one of the export's corrections. Nor do they cover the code that runs a connection, which saves a change before confirming it, and sends the updates that are due.
+The proofs start from a request that has been parsed, and end at the lines of a GET, an update or the export. They don't cover:
+- How a look's numbers are written, or the text of a one-line reply, such as `OK 2` or `ERR stale 2`.
+- What's inside one of the export's corrections, including its shot's name and its values.
+- The code that runs a connection, which carries out each request, saves a change before confirming it, and sends the updates that are due.
 
 ## What's only tested
 - Parsing, refusals at the quotas, the order of shots in an update or the export, LOG's replies, and the timeouts.
@@ -89,6 +92,7 @@ The proofs start from a request that has been parsed. They end at the text of a 
 - That a subscriber ends up on the latest look, and that a stuck one holds nobody up.
 - That a confirmed trim is never lost, and that no monitor is shown one that could be. Simulations try crashes, power failures, and a disk that's slow, full or failing.
 - That every read still works, at its largest, once the session log has filled the memory.
+- That the commands above save a whole export or nothing.
 
 Generated requests are run on the whole server, and its replies, pushed updates, log and export are compared with a plain model. Two simulations check at every step that no group is mixed, for monitors and in the export, while colorists race.
 
