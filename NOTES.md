@@ -6,6 +6,9 @@
 - **What is "the day"?** Here it's one data folder, so a night shoot can run past midnight. Start each shooting day on a new folder.
 - **Who may trim?** The spec has no sign-in, so anyone who can reach the port may, even a monitor.
 - **May a power be exactly zero?** The spec says "at least zero", so it may, and it's exported as it is. ASC CDL asks for a power above zero, so a grading suite may refuse such a look.
+- **Should the session log move to the disk?** It's in memory, so a client that trims without pause can fill it, and then nobody can trim until the server gets more memory or a new folder. Stet's tables on disk would lift that limit, but they're experimental.
+- **Should a folder with no session be refused?** A mistyped `--data` starts an empty day, with only a warning in the server's log. Setting `DATA_THERE=1` makes it refuse, but then a new day can't start.
+- **Should a removed shot be exported?** Here it isn't, so a shot that's removed to clear the monitors is missing from the day's file.
 
 ## Rules that must always hold
 1. I never see two shots of one group at different look versions, in a reply, an update or an export.
@@ -21,7 +24,7 @@
 - A trim that leaves the values as they were still raises the version.
 - Adding or removing a shot doesn't change a version, so two updates in a row may have the same one.
 - A group is never removed, even when it's empty, so none of its versions is used twice.
-- A shot that's removed and added to another group takes that group's look and version, which may be lower. A removed shot isn't exported.
+- A shot that's removed and added to another group takes that group's look and version, which may be lower.
 - ADD is all or nothing, and leaves alone a shot that's already in the group.
 - A request names at most 1,000 shots. A GET that names an unknown one is refused whole.
 - Commands and names are case-sensitive. An empty line isn't a command, so it closes the connection.
