@@ -29,9 +29,15 @@ pub type Look { pub readonly values: Cdl }
     and is_bounded(values.green)
     and is_bounded(values.blue)
     and 0.0 <= values.saturation <= 4.0
+  // Balancing relies on this, to count a look's numbers in whole millionths.
+  claim is_small(@values.red) and is_small(@values.green) and is_small(@values.blue)
 
 fn is_bounded(channel: Channel) -> Bool {
   channel.slope >= 0.0 and channel.power >= 0.0 and not channel.offset.is_nan()
+}
+
+fn is_small(channel: Channel) -> Bool {
+  channel.slope <= 1e6 and -1e6 <= channel.offset <= 1e6 and channel.power <= 1e6
 }
 
 pub Look is store.Row
@@ -176,8 +182,8 @@ pub fn Cdl.powers(self) -> Text { format([@red.power, @green.power, @blue.power]
 
 pub fn Cdl.saturation_text(self) -> Text { format([@saturation]) }
 
-pub fn Look.text(self) -> Text {
-  "{@values.slopes()} {@values.offsets()} {@values.powers()} {@values.saturation_text()}"
-}
+pub fn Cdl.text(self) -> Text { "{@slopes()} {@offsets()} {@powers()} {@saturation_text()}" }
 
-fn format(numbers: [F64]) -> Text { numbers.map(it => it.to_fixed(decimal_places)).join(" ") }
+pub fn Look.text(self) -> Text { @values.text() }
+
+pub fn format(numbers: [F64]) -> Text { numbers.map(it => it.to_fixed(decimal_places)).join(" ") }
