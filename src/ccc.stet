@@ -24,7 +24,7 @@ pub fn collection(shots: [ShotLook]) -> Text {
 }
 
 fn correction(shown: ShotLook) -> Text {
-  values = shown.look.values
+  values = shown.values
   """
       <ColorCorrection id="{shown.shot}">
         <SOPNode>

@@ -29,7 +29,17 @@ pub fn Group.apply(edit self, seen: Version, trim: Trim) {
   claim succeeds == (seen == old @version and (old @look).trimmed(trim) is not none)
   claim if fails { identical(self, old self) }
 
-  if seen != @version { fail Rejection.stale(@version) }
+  @check_seen(seen)
   @look = @look.trimmed(trim) else fail Rejection.range
   @version += 1
+}
+
+// A BALANCE is a trim too, but it leaves the group's own look alone.
+pub fn Group.note_balance(edit self, seen: Version) {
+  @check_seen(seen)
+  @version += 1
+}
+
+fn Group.check_seen(self, seen: Version) {
+  if seen != @version { fail Rejection.stale(@version) }
 }

@@ -505,6 +505,148 @@ test "the export has every shot's final look" {
   })
 }
 
+// ## Balances
+
+// Writes each of these numbers with six decimals, as a reply does.
+fn six(numbers: Str) -> Text {
+  numbers.words()
+    .map(number => {
+      (whole, fraction) = number.cut('.')
+      "{whole}.{(fraction else "").pad_end(6, '0')}"
+    })
+    .join(" ")
+}
+
+fn match_a_camera() {
+  expect send("dit", "ADD sc12 12A 12B 12C") == "OK 0"
+  expect send("ann", "SET sc12 0 1.2 1 0.8 0.01 0 -0.02 1 1 1.1 1.5") == "OK 1"
+  expect send("monitor", "SUBSCRIBE sc12").starts_with("OK\n")
+  expect send("ann", "BALANCE sc12 1 1.1 1 0.95 0.02 0 -0.01 0.9 12C 12B 12C") == "OK 2"
+}
+
+// This leaves sc12 at version 5, with a different balance for each shot.
+fn balance_and_trim_a_scene() {
+  match_a_camera()
+  expect send("ann", nudge_red("sc12", 2, "0.3")) == "OK 3"
+  expect send("ann", "BALANCE sc12 3 1 1 1 0 0 0 3 12C") == "OK 4"
+  expect send("ann", "GET 12C") == "OK 1\n12C sc12 4 {six("1.5 1 0.8 0.01 0 -0.02 1 1 1.1 4")}"
+  expect send("ann", "NUDGE sc12 4 0 0 0 0 0 0 0 0 0 -0.5") == "OK 5"
+}
+
+test "a balance reaches just the shots that it names, and stays through a later trim" {
+  with_server(() => {
+    match_a_camera()
+    expect receive("monitor").lines() == [
+      "UPDATE sc12 2 3",
+      "12A sc12 2 {six("1.2 1 0.8 0.01 0 -0.02 1 1 1.1 1.5")}",
+      "12B sc12 2 {six("1.32 1 0.76 0.034 0 -0.028 1 1 1.1 1.35")}",
+      "12C sc12 2 {six("1.32 1 0.76 0.034 0 -0.028 1 1 1.1 1.35")}",
+    ]
+
+    expect send("bo", nudge_red("sc12", 1, "0.3")) == "ERR stale 2"
+    expect send("bo", nudge_red("sc12", 2, "0.3")) == "OK 3"
+    plain = six("1.5 1 0.8 0.01 0 -0.02 1 1 1.1 1.5")
+    matched = six("1.65 1 0.76 0.04 0 -0.028 1 1 1.1 1.35")
+    expect send("bo", "GET 12A 12B") == "OK 2\n12A sc12 3 {plain}\n12B sc12 3 {matched}"
+
+    file = send("post", "EXPORT")
+    exported = file.lines()
+      .filter(
+        line => ["<Slope>", "<Offset>", "<Power>", "<Saturation>"].any(it => line.contains(it))
+      )
+      .map(line => (line.cut('>').1 else "").cut('<').0)
+    expect exported.join(" ") == "{plain} {matched} {matched}"
+  })
+}
+
+test "a BALANCE gets the first refusal that applies, and changes nothing" {
+  with_server(() => {
+    match_a_camera()
+    expect send("ann", nudge_red("sc12", 2, "0.3")) == "OK 3"
+    expect send("dit", "ADD sc13 13A") == "OK 0"
+    expect receive("monitor").contains("UPDATE sc12 3 3")
+    reads = "GET 12A 12B 12C 13A\nLOG sc12 0"
+    before = send("post", reads)
+
+    refusals: List<(Text, Text)> = [
+      ("sc99 0 1 1 1 0 0 0 1 12A", "no_group sc99"),
+      ("sc12 2 11 1 1 0 0 0 1 99Z", "stale 3"),
+      ("sc12 4 2 1 1 0 0 0 1 12A", "stale 3"),
+      ("sc12 3 11 1 1 0 0 0 1 12A 13A 99Z", "taken 13A sc13"),
+      ("sc12 3 2 1 1 0 0 0 1 12A 99Z 13A", "no_shot 99Z"),
+      ("sc12 3 1 1 1 0 -1.000001 0 1 12A", "range"),
+      ("sc12 3 1 1 1 0 0 0 1", "args"),
+      ("sc12 3 1 1 1 0 0 0 1{" 12A".repeat(101)}", "args"),
+    ]
+    for (arguments, reason) in refusals {
+      expect send("ann", "BALANCE {arguments}") == "ERR {reason}"
+      expect send("post", reads) == before
+    }
+
+    expect receive("monitor") == ""
+  })
+}
+
+test "a shot's saturation stops at 4, and that doesn't wear its balance down" {
+  with_server(() => {
+    balance_and_trim_a_scene()
+    reply = send("ann", "GET 12A 12B 12C")
+    expect reply.lines()[1..].filter_map(line => line.words().last()).join(" ") == six("1 0.9 3")
+  })
+}
+
+test "a BALANCE that changes no value still raises the version" {
+  with_server(() => {
+    subscribe_to_sc12()
+    expect send("ann", "BALANCE sc12 0 1 1 1 0 0 0 1 12A") == "OK 1"
+    expect receive("monitor") == update("sc12", 1, "1.000000", ["12A"])
+  })
+}
+
+test "the log lists a BALANCE among the other trims, with its shots once each in byte order" {
+  with_server(() => {
+    balance_and_trim_a_scene()
+    power_loss()
+    start([])
+    reply = send("post", "LOG sc12 1")
+    expect reply.count(" 2027-03-01T09:") == 4
+    expect reply.split(' ').filter(word => not word.starts_with("2027-")).join(" ").lines() == [
+      "OK 4",
+      "2 balance {six("1.1 1 0.95 0.02 0 -0.01 0.9")} 12B 12C",
+      "3 nudge {six("1.5 1 0.8 0.01 0 -0.02 1 1 1.1 1.5")}",
+      "4 balance {six("1 1 1 0 0 0 3")} 12C",
+      "5 nudge {six("1.5 1 0.8 0.01 0 -0.02 1 1 1.1 1")}",
+    ]
+  })
+}
+
+test "a shot starts neutral in another group, and has its balance again when it comes back" {
+  with_server(() => {
+    balance_and_trim_a_scene()
+    expect send("dit", "ADD sc13 13A\nREMOVE 12B\nADD sc13 12B") == "OK 0\nOK\nOK 0"
+    expect send("dit", "GET 12B") == "OK 1\n12B sc13 0 {neutral}"
+    expect send("dit", "BALANCE sc13 0 2 2 2 0 0 0 2 12B\nREMOVE 12B") == "OK 1\nOK"
+    expect send("dit", "BALANCE sc12 5 2 2 2 0 0 0 2 12B") == "ERR no_shot 12B"
+
+    send_sigterm()
+    start([])
+    expect send("later", "ADD sc12 12B") == "OK 5"
+    expect send("later", "GET 12B")
+      == "OK 1\n12B sc12 5 {six("1.65 1 0.76 0.04 0 -0.028 1 1 1.1 0.9")}"
+  })
+}
+
+test "a balance is rounded before it's checked, and may take a shot past a million" {
+  with_server(() => {
+    expect send("dit", "ADD sc13 13A") == "OK 0"
+    expect send("ann", "SET sc13 0 1000000 0.333333 1 0 0 0 1 1 1 1") == "OK 1"
+    expect send("ann", "BALANCE sc13 1 10.0000004 0.333333 0 -1 -0.000001 0 1 13A") == "OK 2"
+    expect send("ann", "GET 13A")
+      == "OK 1\n13A sc13 2 {six("10000000 0.111111 0 -1000000 0 0 1 1 1 1")}"
+    expect send("ann", nudge_red("sc13", 2, "-1")) == "OK 3"
+  })
+}
+
 // ## Connections
 
 test "a bad argument keeps the connection, and a line that isn't a command closes it" {
@@ -523,7 +665,8 @@ test "a reply isn't held back while a later request waits for the disk" {
   with_server(() => {
     expect send("dit", "ADD sc12 12A") == "OK 0"
     set_disk_fault(:slow(2s))
-    write = each("ADD sc12 12B", "REMOVE 12A", "SET sc12 0 {neutral}")
+    write =
+      each("ADD sc12 12B", "REMOVE 12A", "SET sc12 0 {neutral}", "BALANCE sc12 0 2 1 1 0 0 0 1 12A")
     expect write_bytes("dit", "GET 12A\n{write}\n", 1s).bytes() == "OK 1\n12A sc12 0 {neutral}\n"
   })
 }

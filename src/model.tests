@@ -179,6 +179,8 @@ fn run_on_draft(edit draft: State, request: Request) -> Text {
   match request {
     :add(group, shots) => "OK {draft.add_shots(group, shots)}\n"
     :trim(group, seen, trim) => "OK {draft.trim(group, seen, trim, Moment.epoch())}\n"
+    :balance(group, seen, numbers, shots) =>
+      "OK {draft.balance(group, seen, numbers, shots, Moment.epoch())}\n"
     :get(shots) => replies.looks(draft, shots)
     :log(group, after) => replies.log_page(draft, group, after)
     :export => replies.export(draft)

@@ -1,4 +1,5 @@
 // Parses a line into a request. README.md lists the commands.
+import ./balances { BalanceNumbers }
 import ./groups { Version }
 import ./looks { Cdl, Trim, TrimKind }
 import ./names { Name, max_name_size }
@@ -9,11 +10,14 @@ import ./state { max_shots_per_group }
 const max_shots_per_request = max_shots_per_group
 pub const max_line_size = (max_shots_per_request + 2) * (max_name_size + 1)
 
+const max_shots_per_balance = 100
+
 pub type Request =
   | add(group: Name, shots: List<Name>)
   | remove(shot: Name)
   | get(shots: List<Name>)
   | trim(group: Name, seen: Version, trim: Trim)
+  | balance(group: Name, seen: Version, numbers: BalanceNumbers, shots: List<Name>)
   | subscribe(group: Name)
   | unsubscribe(group: Name)
   | log(group: Name, after: Version)
@@ -21,7 +25,7 @@ pub type Request =
 
 pub fn Request.is_write(self) -> Bool {
   match self {
-    :add(_, _) | :remove(_) | :trim(_, _, _) => true
+    :add(_, _) | :remove(_) | :trim(_, _, _) | :balance(_, _, _, _) => true
     :get(_) | :subscribe(_) | :unsubscribe(_) | :log(_, _) | :export => false
   }
 }
@@ -34,6 +38,7 @@ pub fn parse(line: [u8]) -> Request {
     ["GET", _, ..] => :get(parse_shots(words[1..]))
     ["SET", group, seen, ..] => parse_trim(:set, group, seen, words[3..])
     ["NUDGE", group, seen, ..] => parse_trim(:nudge, group, seen, words[3..])
+    ["BALANCE", group, seen, ..] => parse_balance(group, seen, words[3..])
     ["SUBSCRIBE", group] => :subscribe(parse_name(group))
     ["UNSUBSCRIBE", group] => :unsubscribe(parse_name(group))
     ["LOG", group, after] => :log(parse_name(group), parse_version(after))
@@ -44,8 +49,8 @@ pub fn parse(line: [u8]) -> Request {
 }
 
 fn is_command(word: Str) -> Bool {
-  word is "ADD" | "REMOVE" | "GET" | "SET" | "NUDGE" | "SUBSCRIBE" | "UNSUBSCRIBE" | "LOG"
-    | "EXPORT"
+  word is "ADD" | "REMOVE" | "GET" | "SET" | "NUDGE" | "BALANCE" | "SUBSCRIBE" | "UNSUBSCRIBE"
+    | "LOG" | "EXPORT"
 }
 
 fn parse_name(word: Str) -> Name { Name.of(word) else fail Rejection.bad_name }
@@ -59,9 +64,18 @@ fn parse_version(word: Str) -> Version {
   Version.of(word.parse_digits(10) else fail Rejection.bad_number) else fail Rejection.bad_number
 }
 
+fn parse_number(word: Str) -> F64 { word.to_float() else fail Rejection.bad_number }
+
 fn parse_trim(kind: TrimKind, group: Str, seen: Str, words: [Str]) -> Request {
   var numbers = [0.0; 10]
   if words.size != numbers.size { fail Rejection.args }
-  for at, word in words { numbers[at] = word.to_float() else fail Rejection.bad_number }
+  for at, word in words { numbers[at] = parse_number(word) }
   :trim(parse_name(group), parse_version(seen), Trim { kind, values: Cdl.from_numbers(numbers) })
+}
+
+fn parse_balance(group: Str, seen: Str, words: [Str]) -> Request {
+  var numbers = [0.0; 7]
+  if not (1 <= words.size - numbers.size <= max_shots_per_balance) { fail Rejection.args }
+  for at, word in words[..numbers.size] { numbers[at] = parse_number(word) }
+  :balance(parse_name(group), parse_version(seen), numbers, parse_shots(words[numbers.size..]))
 }

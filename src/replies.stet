@@ -3,7 +3,7 @@ import time
 import ./ccc
 import ./groups { Version }
 import ./names { Name }
-import ./state { ShotLook, State }
+import ./state { LogEntry, ShotLook, State }
 
 // A line has two names, a version and ten numbers, and is copied as the reply grows.
 pub const memory_per_line = 1024
@@ -30,11 +30,18 @@ pub fn update(state: State, group: Name) -> Text {
 }
 
 pub fn log_page(state: State, group: Name, after: Version) -> Text {
-  lines = state.log_after(group, after, log_page_size).map(((version, entry)) => {
-    "{version} {time.format(entry.at)} {entry.kind.name} {entry.look.text()}"
-  })
+  lines = state.log_after(group, after, log_page_size)
+    .map(((version, entry)) => { "{version} {time.format(entry.at)} {describe(entry)}" })
 
   listing("OK", lines)
+}
+
+fn describe(entry: LogEntry) -> Text {
+  match entry.kind {
+    :set => "set {entry.look.text()}"
+    :nudge => "nudge {entry.look.text()}"
+    :balance(balance, shots) => "balance {balance.text()} {shots.join(" ")}"
+  }
 }
 
 pub fn export(state: State) -> Text {
@@ -48,13 +55,13 @@ pub fn export(state: State) -> Text {
 }
 
 spec fn shot_lines(shots: [ShotLook]) -> [u8] {
-  shots.flat_map(it => "{it.shot} {it.group} {it.version} {it.look.text()}\n".bytes)
+  shots.flat_map(it => "{it.shot} {it.group} {it.version} {it.values.text()}\n".bytes)
 }
 
 fn shot_listing(header: Str, shots: [ShotLook]) -> Text {
   claim result == "{header} {shots.size}\n" + shot_lines(shots)
 
-  listing(header, shots.map(it => "{it.shot} {it.group} {it.version} {it.look.text()}"))
+  listing(header, shots.map(it => "{it.shot} {it.group} {it.version} {it.values.text()}"))
 }
 
 // The first line ends with the number of lines that follow it.

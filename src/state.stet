@@ -2,8 +2,9 @@
 // which is discarded if the change fails.
 import server/saved_state
 import server/store
+import ./balances { Balance, BalanceNumbers }
 import ./groups { Group, Version }
-import ./looks { Look, Trim, TrimKind }
+import ./looks { Cdl, Look, Trim }
 import ./names { Name }
 import ./rejection { Rejection }
 
@@ -18,13 +19,19 @@ ShotIndexes is store.Indexes<Name, Shot> {
   fn add_keys(edit self, _name: Name, shot: Shot) { @group.add(shot.group) }
 }
 
+// A balance's shots are in byte order, with none twice.
+pub type LogKind = set | nudge | balance(balance: Balance, shots: List<Name>)
+
 // An accepted trim, and the look that it left its group with.
-pub data LogEntry { at: Moment, kind: TrimKind, look: Look }
+pub data LogEntry { at: Moment, kind: LogKind, look: Look }
 
 pub type State {
   groups: store.Table<Name, Group> = store.Table(max_rows: max_groups),
   shots: store.Table<Name, Shot, store.InMemory, ShotIndexes> = store.Table(max_rows: max_shots),
   session_log: store.Table<(Name, Version), LogEntry> = store.Table(),
+
+  // The key is a group and a shot. A row stays when its shot is removed, in case that comes back.
+  balances: store.Table<(Name, Name), Balance> = store.Table(),
 }
 
 pub State is store.Tables
@@ -231,7 +238,41 @@ pub fn State.trim(edit self, name: Name, seen: Version, trim: Trim, now: Moment)
   @groups.put(name, group)
   @session_log.insert((name, group.version), LogEntry {
     at: now,
-    kind: trim.kind,
+    kind: match trim.kind {
+      :set => :set
+      :nudge => :nudge
+    },
+    look: group.look,
+  })
+
+  group.version
+}
+
+// Gives some of a group's shots a balance, and returns the group's new version.
+pub fn State.balance(
+  edit self,
+  name: Name,
+  seen: Version,
+  numbers: BalanceNumbers,
+  shots: [Name],
+  now: Moment,
+) -> Version {
+  var group = @group(name)
+  group.note_balance(seen)
+  for shot in shots {
+    found = @shots.get(shot) else fail Rejection.no_shot(shot)
+    if found.group != name { fail Rejection.taken(shot, found.group) }
+  }
+
+  balance = Balance.from_numbers(numbers) else fail Rejection.range
+  for shot in shots { @balances.put((name, shot), balance) }
+  @groups.put(name, group)
+
+  var logged = shots.sorted()
+  logged.dedup()
+  @session_log.insert((name, group.version), LogEntry {
+    at: now,
+    kind: :balance(balance, logged),
     look: group.look,
   })
 
@@ -252,20 +293,22 @@ pub fn State.log_after(self, name: Name, after: Version, count: Size) -> List<(V
 // ## Reading looks
 
 // What a client is shown of one shot.
-pub data ShotLook { shot: Name, group: Name, version: Version, look: Look }
+pub data ShotLook { shot: Name, group: Name, version: Version, values: Cdl }
 
 // Every look that a client is shown of a shot comes from here. Make one call for a whole reply.
 pub fn State.looks_of(self, shots: [Name]) -> List<ShotLook> {
-  // **Never mixed.** Two shots of one group have the same version and the same look.
+  // **Never mixed.** Two shots of one group have the same version. The next claims have each under
+  // the group's one look.
   claim if succeeds {
     every a in result {
       every b in result {
-        if a.group == b.group { a.version == b.version and identical(a.look, b.look) }
+        if a.group == b.group { a.version == b.version }
       }
     }
   }
 
-  // It answers for just the shots that were asked for, each with its own group's current look.
+  // It answers for just the shots that were asked for, each with its own balance under its own
+  // group's current look.
   claim succeeds == every shot in shots { @shots.row(shot) is not none }
   claim if succeeds {
     result.size == shots.size
@@ -303,7 +346,12 @@ fn State.look_of(self, name: Name) -> ShotLook {
 
   shot = @shots.get(name) else fail Rejection.no_shot(name)
   group = @groups.get(shot.group) else panic("a shot's group is never removed")
-  ShotLook { shot: name, group: shot.group, version: group.version, look: group.look }
+  values = @balance_of(shot.group, name).under(group.look)
+  ShotLook { shot: name, group: shot.group, version: group.version, values }
+}
+
+fn State.balance_of(self, group: Name, shot: Name) -> Balance {
+  @balances.get((group, shot)) else Balance.neutral()
 }
 
 spec fn State.is_current(self, shown: ShotLook) -> Bool {
@@ -311,7 +359,11 @@ spec fn State.is_current(self, shown: ShotLook) -> Bool {
     and shot.group == shown.group
     and @groups.row(shown.group) is some(group)
     and group.version == shown.version
-    and identical(group.look, shown.look)
+    and identical(shown.values, @saved_balance(shown.group, shown.shot).under(group.look))
+}
+
+spec fn State.saved_balance(self, group: Name, shot: Name) -> Balance {
+  @balances.row((group, shot)) else Balance.neutral()
 }
 
 // Whether these are current looks, with no shot twice.

@@ -1,4 +1,4 @@
-import ./looks { Cdl }
+import ./looks { Cdl, TrimKind }
 
 fn trim_of(kind: TrimKind, value: F64) -> Trim {
   Trim { kind, values: Cdl.from_numbers([value; 10]) }

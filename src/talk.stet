@@ -6,12 +6,10 @@ import server/listener
 import server/rules
 import ./ccc
 import ./groups { Version }
-import ./looks { Trim }
-import ./names { Name }
 import ./protocol { Request }
 import ./rejection { Rejection }
 import ./replies
-import ./state { database, max_shots }
+import ./state { database, max_shots, State }
 import ./subscriptions { Subscriptions }
 
 pub const options: listener.Options = listener.Options {
@@ -83,7 +81,14 @@ fn respond(
       database.change(rules.no_caller(), (state, _) => state.remove_shot(shot))
       "OK\n"
     }
-    :trim(group, seen, trim) => "OK {save_trim(group, seen, trim)}\n"
+    :trim(group, seen, trim) => {
+      version = save_trim((state, now) => state.trim(group, seen, trim, now))
+      "OK {version}\n"
+    }
+    :balance(group, seen, numbers, shots) => {
+      version = save_trim((state, now) => state.balance(group, seen, numbers, shots, now))
+      "OK {version}\n"
+    }
     :get(shots) => {
       connection.reserve_memory(shots.size * replies.memory_per_line)
       replies.looks(database.state(), shots)
@@ -107,16 +112,16 @@ fn respond(
   }
 }
 
-// The session log is the only table with no quota, so it has to leave this much memory free. That's
+// Only trims add to the tables with no quota, so they have to leave this much memory free. That's
 // enough for the largest reply, which is an export, and for 1 KB to store each shot and a group.
 const memory_kept_from_log = max_shots * (ccc.memory_per_shot + 1024)
 
 type LogIsFull {}
 
-fn save_trim(group: Name, seen: Version, trim: Trim) -> Version {
+fn save_trim(apply: fn(edit State, Moment) -> Version fails Rejection) -> Version {
   has_room = config.has_memory_for_growth(memory_kept_from_log)
   database.change(rules.no_caller(), (state, tx) => {
-    version = state.trim(group, seen, trim, tx.now)
+    version = apply(edit state, tx.now)
 
     // This comes second, so that the repeat of a trim that landed is still told that it's stale.
     if not has_room { fail LogIsFull {} }
