@@ -453,13 +453,15 @@ test "the log has each of a group's accepted trims, with its time and the look t
   })
 }
 
-test "updates and the export list shots in byte order, and leave out a removed one" {
+test "updates, SHOW and the export list shots in byte order, and leave out a removed one" {
   with_server(() => {
     expect send("dit", "ADD sc1 b a9 gone B a10 _ 9 -") == "OK 0"
     expect send("dit", "REMOVE gone") == "OK"
 
     in_order: List<Str> = ["-", "9", "B", "_", "a10", "a9", "b"]
     expect send("monitor", "SUBSCRIBE sc1") == "OK\n{update("sc1", 0, "1.000000", in_order)}"
+    shown = send("ann", "SHOW sc1")
+    expect shown.lines()[2..].map(line => line.cut(' ').0) == in_order
     file = send("post", "EXPORT")
     expect file.split_text("id=\"").list()[1..].map(rest => rest.cut('"').0) == in_order
   })
@@ -565,7 +567,7 @@ test "a BALANCE gets the first refusal that applies, and changes nothing" {
     expect send("ann", nudge_red("sc12", 2, "0.3")) == "OK 3"
     expect send("dit", "ADD sc13 13A") == "OK 0"
     expect receive("monitor").contains("UPDATE sc12 3 3")
-    reads = "GET 12A 12B 12C 13A\nLOG sc12 0"
+    reads = "GET 12A 12B 12C 13A\nSHOW sc12\nLOG sc12 0"
     before = send("post", reads)
 
     refusals: List<(Text, Text)> = [
@@ -600,6 +602,26 @@ test "a BALANCE that changes no value still raises the version" {
     subscribe_to_sc12()
     expect send("ann", "BALANCE sc12 0 1 1 1 0 0 0 1 12A") == "OK 1"
     expect receive("monitor") == update("sc12", 1, "1.000000", ["12A"])
+  })
+}
+
+test "SHOW gives the group's own look, and the balance of each shot that's in it now" {
+  with_server(() => {
+    balance_and_trim_a_scene()
+    own = "sc12 5 {six("1.5 1 0.8 0.01 0 -0.02 1 1 1.1 1")}"
+    a = "12A {six("1 1 1 0 0 0 1")}"
+    b = "12B {six("1.1 1 0.95 0.02 0 -0.01 0.9")}"
+    c = "12C {six("1 1 1 0 0 0 3")}"
+    expect send("ann", "SHOW sc12") == "OK 4\n{own}\n{a}\n{b}\n{c}"
+
+    expect send("dit", "REMOVE 12B\nADD sc13 12B") == "OK\nOK 0"
+    expect send("ann", "SHOW sc12") == "OK 3\n{own}\n{a}\n{c}"
+    expect send("ann", "SHOW sc13") == "OK 2\nsc13 0 {neutral}\n12B {six("1 1 1 0 0 0 1")}"
+    expect send("dit", "REMOVE 12B") == "OK"
+    expect send("ann", "SHOW sc13") == "OK 1\nsc13 0 {neutral}"
+
+    expect send("ann", "SHOW sc99") == "ERR no_group sc99"
+    expect send("ann", "SHOW\nSHOW sc12 sc13\nSHOW <a>") == "ERR args\nERR args\nERR bad_name"
   })
 }
 

@@ -182,6 +182,7 @@ fn run_on_draft(edit draft: State, request: Request) -> Text {
     :balance(group, seen, numbers, shots) =>
       "OK {draft.balance(group, seen, numbers, shots, Moment.epoch())}\n"
     :get(shots) => replies.looks(draft, shots)
+    :show(group) => replies.show(draft, group)
     :log(group, after) => replies.log_page(draft, group, after)
     :export => replies.export(draft)
     :remove(shot) => {

@@ -16,6 +16,7 @@ pub type Request =
   | add(group: Name, shots: List<Name>)
   | remove(shot: Name)
   | get(shots: List<Name>)
+  | show(group: Name)
   | trim(group: Name, seen: Version, trim: Trim)
   | balance(group: Name, seen: Version, numbers: BalanceNumbers, shots: List<Name>)
   | subscribe(group: Name)
@@ -26,7 +27,7 @@ pub type Request =
 pub fn Request.is_write(self) -> Bool {
   match self {
     :add(_, _) | :remove(_) | :trim(_, _, _) | :balance(_, _, _, _) => true
-    :get(_) | :subscribe(_) | :unsubscribe(_) | :log(_, _) | :export => false
+    :get(_) | :show(_) | :subscribe(_) | :unsubscribe(_) | :log(_, _) | :export => false
   }
 }
 
@@ -36,6 +37,7 @@ pub fn parse(line: [u8]) -> Request {
     ["ADD", group, _, ..] => :add(parse_name(group), parse_shots(words[2..]))
     ["REMOVE", shot] => :remove(parse_name(shot))
     ["GET", _, ..] => :get(parse_shots(words[1..]))
+    ["SHOW", group] => :show(parse_name(group))
     ["SET", group, seen, ..] => parse_trim(:set, group, seen, words[3..])
     ["NUDGE", group, seen, ..] => parse_trim(:nudge, group, seen, words[3..])
     ["BALANCE", group, seen, ..] => parse_balance(group, seen, words[3..])
@@ -49,8 +51,8 @@ pub fn parse(line: [u8]) -> Request {
 }
 
 fn is_command(word: Str) -> Bool {
-  word is "ADD" | "REMOVE" | "GET" | "SET" | "NUDGE" | "BALANCE" | "SUBSCRIBE" | "UNSUBSCRIBE"
-    | "LOG" | "EXPORT"
+  word is "ADD" | "REMOVE" | "GET" | "SHOW" | "SET" | "NUDGE" | "BALANCE" | "SUBSCRIBE"
+    | "UNSUBSCRIBE" | "LOG" | "EXPORT"
 }
 
 fn parse_name(word: Str) -> Name { Name.of(word) else fail Rejection.bad_name }

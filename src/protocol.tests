@@ -3,6 +3,7 @@ test "no text after a command makes it an unknown one" (rest: Text) {
     "ADD",
     "REMOVE",
     "GET",
+    "SHOW",
     "SET",
     "NUDGE",
     "BALANCE",

@@ -29,6 +29,14 @@ pub fn update(state: State, group: Name) -> Text {
   shot_listing(header, state.looks_in(group))
 }
 
+// The group's own look, and then each of its shots' balances.
+pub fn show(state: State, group: Name) -> Text {
+  row = state.group(group)
+  var lines: List<Text> = ["{group} {row.version} {row.look.text()}"]
+  for (shot, balance) in state.balances_in(group) { lines.push("{shot} {balance.text()}") }
+  listing("OK", lines)
+}
+
 pub fn log_page(state: State, group: Name, after: Version) -> Text {
   lines = state.log_after(group, after, log_page_size)
     .map(((version, entry)) => { "{version} {time.format(entry.at)} {describe(entry)}" })

@@ -340,6 +340,11 @@ pub fn State.all_looks(self) -> List<ShotLook> {
   @looks_of(@shots.all().keys())
 }
 
+// Returns each of a group's shots with its balance, in the order of their names.
+pub fn State.balances_in(self, group: Name) -> List<(Name, Balance)> {
+  @shots.all_with_key(it => it.group, group).keys().map(shot => (shot, @balance_of(group, shot)))
+}
+
 fn State.look_of(self, name: Name) -> ShotLook {
   claim succeeds == (@shots.row(name) is not none)
   claim if succeeds { result.shot == name and @is_current(result) }

@@ -93,6 +93,10 @@ fn respond(
       connection.reserve_memory(shots.size * replies.memory_per_line)
       replies.looks(database.state(), shots)
     }
+    :show(group) => {
+      connection.reserve_memory(database.state().count_shots_in(group) * replies.memory_per_line)
+      replies.show(database.state(), group)
+    }
     :log(group, after) => {
       connection.reserve_memory(replies.log_page_size * replies.memory_per_line)
       replies.log_page(database.state(), group, after)
