@@ -1,5 +1,6 @@
 // Generated requests go through the parser, the state and the replies, and are compared with a
-// plain model. The model keeps a look and a version for every shot, and counts in whole tenths.
+// plain model. The model keeps a look and a version for every shot. It counts in whole tenths, and
+// in hundredths once a balance has been applied.
 import server/scenarios { close, power_loss, start, write_bytes }
 import ./main
 import ./names { Name }
@@ -12,25 +13,36 @@ type ShotName = x | y | z
 type Tenths = Int where -12 <= it <= 45
 type Seen = older | current | newer
 
+// Only the factor may be out of range, so that most balances are accepted.
+type Gain = Int where 0 <= it <= 100
+type Lift = Int where -10 <= it <= 10
+data GivenBalance { gains: [Gain; 3], lifts: [Lift; 3], factor: Tenths }
+
 type Step =
   | add(GroupName, ShotName)
   | add_two(GroupName, ShotName, ShotName)
   | remove(ShotName)
   | set(GroupName, Seen, Tenths)
   | nudge(GroupName, Seen, [Tenths; 10])
+  | balance(GroupName, Seen, GivenBalance, ShotName, ShotName?)
 
 data ModelLook { version: Int = 0, tenths: [Int; 10] = [10, 10, 10, 0, 0, 0, 10, 10, 10, 10] }
 data ModelShot { group: GroupName, look: ModelLook }
-data ModelTrim { group: GroupName, kind: Text, look: ModelLook }
+data ModelTrim { group: GroupName, version: Int, words: Text }
 
 data Model {
   groups: Map<GroupName, ModelLook> = Map(),
   shots: Map<ShotName, ModelShot> = Map(),
   trims: List<ModelTrim> = [],
+  balances: Map<(GroupName, ShotName), List<Int>> = Map(),
 }
 
-fn words_of(tenths: [Int]) -> Text {
-  tenths.map(n => "{if n < 0 { "-" } else { "" }}{n.abs() / 10}.{n.abs() % 10}00000").join(" ")
+fn words_of(tenths: [Int]) -> Text { words_of_hundredths(tenths.map(n => n * 10)) }
+
+fn words_of_hundredths(hundredths: [Int]) -> Text {
+  hundredths
+    .map(n => "{if n < 0 { "-" } else { "" }}{n.abs() / 100}.{(n.abs() % 100).zero_pad(2)}0000")
+    .join(" ")
 }
 
 fn bounded(at: Int, tenths: Int) -> Int {
@@ -52,6 +64,12 @@ fn Model.take_step(edit self, step: Step) -> (Text, Text) {
     }
     :set(group, seen, value) => @trim("SET", group, seen, [Int(value); 10])
     :nudge(group, seen, values) => @trim("NUDGE", group, seen, values.map(value => Int(value)))
+    :balance(group, seen, given, first, second) => {
+      tenths = given.gains.map(it => Int(it)) + given.lifts.map(it => Int(it)) + [Int(given.factor)]
+      var shots: List<ShotName> = [first]
+      if second is some(shot) { shots.push(shot) }
+      @balance(group, seen, tenths, shots)
+    }
   }
 }
 
@@ -68,14 +86,17 @@ fn Model.add(edit self, group: GroupName, shots: [ShotName]) -> (Text, Text) {
   (request, "OK {look.version}\n")
 }
 
+fn Seen.version(self, current: Int) -> Int {
+  match self {
+    :older => max(current - 1, 0)
+    :current => current
+    :newer => current + 1
+  }
+}
+
 fn Model.trim(edit self, verb: Str, group: GroupName, seen: Seen, values: [Int]) -> (Text, Text) {
   var look = @groups.get(group) else ModelLook {}
-  named = match seen {
-    :older => max(look.version - 1, 0)
-    :current => look.version
-    :newer => look.version + 1
-  }
-
+  named = seen.version(look.version)
   request = "{verb} {group.name} {named} {words_of(values)}"
   if not @groups.has(group) { return (request, "ERR no_group {group.name}\n") }
   if named != look.version { return (request, "ERR stale {look.version}\n") }
@@ -84,30 +105,84 @@ fn Model.trim(edit self, verb: Str, group: GroupName, seen: Seen, values: [Int])
     look.tenths[at] = if verb == "SET" { value } else { bounded(at, look.tenths[at] + value) }
   }
 
+  (request, @accept(group, look, "{verb.lower_ascii()} {words_of(look.tenths)}"))
+}
+
+fn Model.balance(
+  edit self,
+  group: GroupName,
+  seen: Seen,
+  tenths: List<Int>,
+  shots: [ShotName],
+) -> (Text, Text) {
+  look = @groups.get(group) else ModelLook {}
+  named = seen.version(look.version)
+  request = "BALANCE {group.name} {named} {words_of(tenths)} {shots.map(it => it.name).join(" ")}"
+  if not @groups.has(group) { return (request, "ERR no_group {group.name}\n") }
+  if named != look.version { return (request, "ERR stale {look.version}\n") }
+  for shot in shots {
+    found = @shots.get(shot) else return (request, "ERR no_shot {shot.name}\n")
+    if found.group != group {
+      return (request, "ERR taken {shot.name} {found.group.name}\n")
+    }
+  }
+
+  if tenths[6] < 0 or tenths[6] > 40 { return (request, "ERR range\n") }
+  for shot in shots { @balances[(group, shot)] = tenths }
+  listed = ShotName.all.filter(it => shots.has(it)).map(it => it.name).join(" ")
+  (request, @accept(group, look, "balance {words_of(tenths)} {listed}"))
+}
+
+// Gives the group and each of its shots this look at the next version, and returns the reply.
+fn Model.accept(edit self, group: GroupName, take look: ModelLook, words: Str) -> Text {
   look.version += 1
   @groups[group] = look
-  @trims.push(ModelTrim { group, kind: verb.lower_ascii(), look })
+  @trims.push(ModelTrim { group, version: look.version, words })
   for name in @shots.keys() {
     if @shots.get(name)?.group == group { @shots[name] = ModelShot { group, look } }
   }
 
-  (request, "OK {look.version}\n")
+  "OK {look.version}\n"
 }
 
-fn shot_line(name: ShotName, shot: ModelShot) -> Text {
-  "{name.name} {shot.group.name} {shot.look.version} {words_of(shot.look.tenths)}\n"
+fn Model.balance_of(self, group: GroupName, shot: ShotName) -> List<Int> {
+  @balances.get((group, shot)) else [10, 10, 10, 0, 0, 0, 10]
+}
+
+// The ten values that a shot shows, in hundredths.
+fn Model.shown(self, name: ShotName, shot: ModelShot) -> List<Int> {
+  balance = @balance_of(shot.group, name)
+  look = shot.look.tenths
+  List.filled_by(10, at => match at {
+    0..=2 => balance[at] * look[at]
+    3..=5 => balance[at] * look[at - 3] + 10 * look[at]
+    6..=8 => 10 * look[at]
+    else => min(balance[6] * look[9], 400)
+  })
+}
+
+fn Model.shot_line(self, name: ShotName, shot: ModelShot) -> Text {
+  "{name.name} {shot.group.name} {shot.look.version} {words_of_hundredths(@shown(name, shot))}\n"
+}
+
+fn Model.reply_to_show(self, group: GroupName) -> Text {
+  look = @groups.get(group) else return "ERR no_group {group.name}\n"
+  lines = ShotName.all
+    .filter(name => @shots.get(name)?.group == group)
+    .map(name => "{name.name} {words_of(@balance_of(group, name))}\n")
+  "OK {lines.size + 1}\n{group.name} {look.version} {words_of(look.tenths)}\n{lines.join("")}"
 }
 
 fn Model.reply_to_get(self, name: ShotName) -> Text {
   shot = @shots.get(name) else return "ERR no_shot {name.name}\n"
-  "OK 1\n{shot_line(name, shot)}"
+  "OK 1\n{@shot_line(name, shot)}"
 }
 
 fn Model.update(self, group: GroupName) -> Text? {
   version = (try @groups.get(group)).version
   var lines = List<Text>()
   for name in ShotName.all {
-    if @shots.get(name) is some(shot) and shot.group == group { lines.push(shot_line(name, shot)) }
+    if @shots.get(name) is some(shot) and shot.group == group { lines.push(@shot_line(name, shot)) }
   }
 
   "UPDATE {group.name} {version} {lines.size}\n{lines.join("")}"
@@ -117,8 +192,8 @@ fn Model.update(self, group: GroupName) -> Text? {
 fn Model.reply_to_log(self, group: GroupName, after: Int) -> Text {
   if not @groups.has(group) { return "ERR no_group {group.name}\n" }
   lines = @trims
-    .filter(it => it.group == group and it.look.version > after)
-    .map(it => "{it.look.version} {it.kind} {words_of(it.look.tenths)}\n")
+    .filter(it => it.group == group and it.version > after)
+    .map(it => "{it.version} {it.words}\n")
   "OK {lines.size}\n{lines.join("")}"
 }
 
@@ -133,16 +208,17 @@ fn Model.reply_to_export(self) -> Text {
   ]
   for name in ShotName.all {
     ModelShot { group, look } = @shots.get(name) else continue
+    shown = @shown(name, ModelShot { group, look })
     lines.append([
       "  <ColorCorrection id=\"{name.name}\">",
       "    <SOPNode>",
       "      <Description>group {group.name}, version {look.version}</Description>",
-      "      <Slope>{words_of(look.tenths[0..3])}</Slope>",
-      "      <Offset>{words_of(look.tenths[3..6])}</Offset>",
-      "      <Power>{words_of(look.tenths[6..9])}</Power>",
+      "      <Slope>{words_of_hundredths(shown[0..3])}</Slope>",
+      "      <Offset>{words_of_hundredths(shown[3..6])}</Offset>",
+      "      <Power>{words_of_hundredths(shown[6..9])}</Power>",
       "    </SOPNode>",
       "    <SatNode>",
-      "      <Saturation>{words_of(look.tenths[9..])}</Saturation>",
+      "      <Saturation>{words_of_hundredths(shown[9..])}</Saturation>",
       "    </SatNode>",
       "  </ColorCorrection>",
     ])
@@ -156,6 +232,7 @@ fn Model.reply_to_export(self) -> Text {
 fn Model.reads(self) -> List<(Text, Text)> {
   var reads = ShotName.all.map(shot => ("GET {shot.name}", @reply_to_get(shot)))
   for group in GroupName.all {
+    reads.push(("SHOW {group.name}", @reply_to_show(group)))
     for after in [0, 2] {
       reads.push(("LOG {group.name} {after}", @reply_to_log(group, after)))
     }
@@ -205,6 +282,20 @@ test "replies agree with a model that keeps a look for each shot" (steps: List<S
     for group in GroupName.all {
       update = model.update(group) else continue
       expect replies.update(saved, Name(group.name)) == update
+    }
+  }
+}
+
+// This doesn't use the model's replies. The harm would be a monitor that keeps a shot's values
+// until its version moves, and is left showing the wrong ones.
+test "a shot, a group and a version always mean the same values" (steps: List<Step>) {
+  var saved = State.new(), model = Model {}, first_lines = Map<Text, Text>()
+  for step in [Step.add_two(:a, :x, :y)] + steps {
+    _ = run(edit saved, model.take_step(step).0)
+    for shot in ShotName.all {
+      reply = run(edit saved, "GET {shot.name}")
+      ["OK", _, name, group, version, ..] = reply.words().list()[..] else continue
+      expect first_lines.get_or_insert("{name} {group} {version}", reply) == reply
     }
   }
 }
