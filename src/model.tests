@@ -260,7 +260,7 @@ fn run_on_draft(edit draft: State, request: Request) -> Text {
       "OK {draft.balance(group, seen, numbers, shots, Moment.epoch())}\n"
     :get(shots) => replies.looks(draft, shots)
     :show(group) => replies.show(draft, group)
-    :log(group, after) => replies.log_page(draft, group, after)
+    :log(group, after) => replies.log_page(draft, replies.choose_log_page(draft, group, after))
     :export => replies.export(draft)
     :remove(shot) => {
       draft.remove_shot(shot)

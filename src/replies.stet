@@ -8,7 +8,10 @@ import ./state { LogEntry, ShotLook, State }
 // A line has two names, a version and ten numbers, and is copied as the reply grows.
 pub const memory_per_line = 1024
 
-pub const log_page_size = 1_000
+// A growing reply's old and new copies can take three times its size.
+const memory_per_name_byte = 3
+
+const log_page_size = 1_000
 
 pub fn looks(state: State, shots: [Name]) -> Text {
   // A reply has a line for each look that was gathered, in order, and its header counts them.
@@ -37,11 +40,31 @@ pub fn show(state: State, group: Name) -> Text {
   listing("OK", lines)
 }
 
-pub fn log_page(state: State, group: Name, after: Version) -> Text {
-  lines = state.log_after(group, after, log_page_size)
-    .map(((version, entry)) => { "{version} {time.format(entry.at)} {describe(entry)}" })
+// The trims that a LOG will list, and the memory that writing them takes. The log's entries never
+// change, so both stay right if more trims land before the page is written.
+pub data LogPage { group: Name, after: Version, size: Size, memory: Int }
 
-  listing("OK", lines)
+pub fn choose_log_page(state: State, group: Name, after: Version) -> LogPage {
+  costs = state.log_after(group, after, log_page_size).map(row => row.read(memory_for_entry))
+  LogPage { group, after, size: costs.size, memory: costs.sum() }
+}
+
+fn memory_for_entry(entry: LogEntry) -> Int {
+  match entry.kind {
+    :set | :nudge => memory_per_line
+    :balance(_, shots) => memory_per_line + shots.sum(shot => shot.size * memory_per_name_byte)
+  }
+}
+
+// A page can name 100,000 shots, so each line goes straight into the reply.
+pub fn log_page(state: State, page: LogPage) -> Text {
+  var reply = "OK {page.size}\n"
+  for row in state.log_after(page.group, page.after, page.size) {
+    entry = row.value()
+    reply.add("{row.key().1} {time.format(entry.at)} {describe(entry)}\n")
+  }
+
+  reply
 }
 
 fn describe(entry: LogEntry) -> Text {

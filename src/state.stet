@@ -279,15 +279,15 @@ pub fn State.balance(
   group.version
 }
 
-// Returns a group's first `count` entries after the version `after`, each with its version.
-pub fn State.log_after(self, name: Name, after: Version, count: Size) -> List<(Version, LogEntry)> {
+// Walks a group's first `count` entries after the version `after`. They may be too large to copy.
+pub fn State.log_after(
+  self,
+  name: Name,
+  after: Version,
+  count: Size,
+) -> store.Iter<(Name, Version), LogEntry> {
   _ = @group(name)
-  @session_log.all()
-    .under(name)
-    .after((name, after))
-    .limit(count)
-    .to_list()
-    .map(((key, entry)) => (key.1, entry))
+  @session_log.all().under(name).after((name, after)).limit(count)
 }
 
 // ## Reading looks

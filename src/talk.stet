@@ -98,8 +98,9 @@ fn respond(
       replies.show(database.state(), group)
     }
     :log(group, after) => {
-      connection.reserve_memory(replies.log_page_size * replies.memory_per_line)
-      replies.log_page(database.state(), group, after)
+      page = replies.choose_log_page(database.state(), group, after)
+      connection.reserve_memory(page.memory)
+      replies.log_page(database.state(), page)
     }
     :export => {
       connection.reserve_memory(database.state().count_shots() * ccc.memory_per_shot)
@@ -117,7 +118,8 @@ fn respond(
 }
 
 // Only trims add to the tables with no quota, so they have to leave this much memory free. That's
-// enough for the largest reply, which is an export, and for 1 KB to store each shot and a group.
+// enough for the largest reply, an export or a page of balances from the log, and for 1 KB to store
+// each shot and a group.
 const memory_kept_from_log = max_shots * (ccc.memory_per_shot + 1024)
 
 type LogIsFull {}

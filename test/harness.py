@@ -6,6 +6,8 @@ from contextlib import contextmanager
 
 PORT = int(os.environ["PORT"])
 WIDEST = " ".join(["1000000.000000"] * 3 + ["-1000000.000000"] * 3 + ["1000000.000000"] * 3 + ["4.000000"])
+WIDEST_BALANCE = " ".join(["10.000000"] * 3 + ["-1.000000"] * 3 + ["4.000000"])
+WIDEST_BALANCED = " ".join(["10000000.000000"] * 3 + ["-2000000.000000"] * 3 + ["1000000.000000"] * 3 + ["4.000000"])
 
 
 @contextmanager
