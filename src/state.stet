@@ -74,6 +74,16 @@ pub State is saved_state.Stored {
     kept_groups = tx.keeps_rule("a shot is only put in a group that exists", groups_exist)
     proved require kept_groups
 
+    // With the first rule, this makes a shot, a group and a version always mean the same values.
+    balances_are_trims = after.balances.all_changes(before.balances, ((group, shot), _, now) => {
+      now is not none
+        and after.shots.get(shot)?.group == group
+        and is_balance_step(before, after, group)
+    })
+
+    kept_balances = tx.keeps_rule("only a trim of its own changes a balance", balances_are_trims)
+    proved require kept_balances
+
     // A subscriber is only sent a group whose revision has moved, so these two keep it up to date.
     revisions_rise =
       after.groups.all_changes(before.groups, (name, _, _) => is_news(before, after, name))
@@ -98,6 +108,14 @@ fn is_news(before: State, after: State, group: Name?) -> Bool {
   name = group else return true
   was = before.groups.get(name) else return true
   after.groups.get(name) is some(now) and now.revision() > was.revision()
+}
+
+// Whether a change gives the group its next version, and leaves its look alone.
+fn is_balance_step(before: State, after: State, group: Name) -> Bool {
+  before.groups.get(group) is some(was)
+    and after.groups.get(group) is some(now)
+    and now.version == was.version + 1
+    and now.look == was.look
 }
 
 // Reads rely on this. It's true of a new State, and `rules` shows that every change keeps it true.
@@ -259,13 +277,21 @@ pub fn State.balance(
 ) -> Version {
   var group = @group(name)
   group.note_balance(seen)
-  for shot in shots {
-    found = @shots.get(shot) else fail Rejection.no_shot(shot)
-    if found.group != name { fail Rejection.taken(shot, found.group) }
+  @check_all_in(name, shots)
+  balance = Balance.from_numbers(numbers) else fail Rejection.range
+  for done, shot in shots {
+    invariant every earlier in shots[..done] {
+      identical(@balances.row((name, earlier)), some(balance))
+    }
+
+    invariant every key: (Name, Name) {
+      identical(@balances.row(key), (old @balances).row(key))
+        or (key.0 == name and shots.has(key.1) and @balances.row(key) is not none)
+    }
+
+    @balances.put((name, shot), balance)
   }
 
-  balance = Balance.from_numbers(numbers) else fail Rejection.range
-  for shot in shots { @balances.put((name, shot), balance) }
   @groups.put(name, group)
 
   var logged = shots.sorted()
@@ -277,6 +303,16 @@ pub fn State.balance(
   })
 
   group.version
+}
+
+// Fails for the first of these shots that isn't in the group.
+fn State.check_all_in(self, group: Name, shots: [Name]) {
+  claim succeeds == every shot in shots { @shots.row(shot)?.group == group }
+
+  for shot in shots {
+    found = @shots.get(shot) else fail Rejection.no_shot(shot)
+    if found.group != group { fail Rejection.taken(shot, found.group) }
+  }
 }
 
 // Walks a group's first `count` entries after the version `after`. They may be too large to copy.

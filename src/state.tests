@@ -50,6 +50,24 @@ test "a trim can't be left out of the log, or taken out of it" {
   expect not is_allowed(state => state.session_log.remove(("a", 1)))
 }
 
+fn balance(edit state: State) { _ = state.balance("a", 1, [0.5; 7], ["a1"], Moment.epoch()) }
+
+test "a balance can't change without a version of its own, or for another group's shot" {
+  expect is_allowed(state => balance(edit state))
+
+  rule = "only a trim of its own changes a balance"
+  expect rule_broken_by(state => state.balances.put(("a", "a1"), Balance.neutral())) == rule
+  expect rule_broken_by(state => {
+    nudge(edit state, 1)
+    state.balances.put(("a", "a1"), Balance.neutral())
+  }) == rule
+
+  expect rule_broken_by(state => {
+    balance(edit state)
+    state.balances.put(("a", "gone"), Balance.neutral())
+  }) == rule
+}
+
 test "a shot can't be added or moved to a group that doesn't exist" {
   expect is_allowed(state => _ = state.add_shots("b", ["b1"]))
   expect rule_broken_by(state => state.shots.put(each("a1", "a2"), Shot { group: "b" }))
