@@ -37,7 +37,10 @@ pub fn Balance.neutral() -> Balance {
 pub fn Balance.from_numbers(numbers: BalanceNumbers) -> Balance? {
   // A balance is just the numbers that were given, rounded. It's never clamped.
   claim if result is some(balance) {
-    every at in 0..7 { balance.numbers()[at] == numbers[at].round_to(6) }
+    balance.saturation == numbers[6].round_to(6)
+      and every at, channel in [balance.red, balance.green, balance.blue] {
+        channel.gain == numbers[at].round_to(6) and channel.lift == numbers[at + 3].round_to(6)
+      }
   }
 
   claim (result is not none)

@@ -152,7 +152,8 @@ pub fn State.add_shots(edit self, group: Name, shots: [Name]) -> Version {
     }
   }
 
-  // Only a trim moves a look or a version, and a new group is neutral.
+  // Only a trim moves a look, a balance or a version, and a new group is neutral.
+  claim identical(@balances, old @balances)
   claim if succeeds { @groups.differs_only_at(old @groups, group) }
   claim if succeeds {
     @groups.row(group) is some(now)
@@ -200,7 +201,8 @@ pub fn State.add_shots(edit self, group: Name, shots: [Name]) -> Version {
 
 // The shot's group stays, even if it's now empty, so that its versions are never used again.
 pub fn State.remove_shot(edit self, name: Name) {
-  // Any shot can be removed. No other goes with it, and no look or version moves.
+  // Any shot can be removed. No other goes with it, and no look, balance or version moves.
+  claim identical(@balances, old @balances)
   claim succeeds == ((old @shots).row(name) is not none)
   claim if succeeds {
     @shots.row(name) is none and @shots.differs_only_at(old @shots, name)
@@ -238,7 +240,7 @@ pub fn State.trim(edit self, name: Name, seen: Version, trim: Trim, now: Moment)
   claim if succeeds { result == seen + 1 and @groups.row(name)?.version == result }
   claim if succeeds { @groups.differs_only_at(old @groups, name) }
   claim if fails { identical(self, old self) }
-  claim identical(@shots, old @shots)
+  claim identical(@shots, old @shots) and identical(@balances, old @balances)
 
   // A stale trim is told the version that's saved.
   claim if (old @groups).row(name) is some(was) and was.version != seen {
@@ -275,6 +277,48 @@ pub fn State.balance(
   shots: [Name],
   now: Moment,
 ) -> Version {
+  // It's a trim, which raises the version by one. It leaves every look and every group's shots.
+  claim if succeeds {
+    (old @groups).row(name) is some(was)
+      and @groups.row(name) is some(saved)
+      and was.version == seen
+      and saved.version == seen + 1
+      and result == saved.version
+      and identical(saved.look, was.look)
+  }
+
+  claim @groups.differs_only_at(old @groups, name) and identical(@shots, old @shots)
+  claim if fails { identical(self, old self) }
+
+  // The named shots get this balance in this group, and no other balance changes.
+  claim if succeeds {
+    every shot in shots {
+      identical(@balances.row((name, shot)), Balance.from_numbers(numbers))
+    }
+  }
+
+  claim every key: (Name, Name) {
+    identical(@balances.row(key), (old @balances).row(key)) or (key.0 == name and shots.has(key.1))
+  }
+
+  // The log has that balance, and just those shots.
+  claim if succeeds {
+    @session_log.row((name, result))?.kind is some(:balance(given, listed))
+      and identical(some(given), Balance.from_numbers(numbers))
+      and (every shot in shots { listed.has(shot) })
+      and every shot in listed { shots.has(shot) }
+  }
+
+  // A stale one is told the version that's saved, and a valid one is always accepted.
+  claim if (old @groups).row(name) is some(was) and was.version != seen {
+    fails Rejection(:stale(current)) and current == was.version
+  }
+
+  claim succeeds
+    == ((old @groups).row(name)?.version == seen
+      and (every shot in shots { (old @shots).row(shot)?.group == name })
+      and Balance.from_numbers(numbers) is not none)
+
   var group = @group(name)
   group.note_balance(seen)
   @check_all_in(name, shots)
@@ -333,12 +377,17 @@ pub data ShotLook { shot: Name, group: Name, version: Version, values: Cdl }
 
 // Every look that a client is shown of a shot comes from here. Make one call for a whole reply.
 pub fn State.looks_of(self, shots: [Name]) -> List<ShotLook> {
-  // **Never mixed.** Two shots of one group have the same version. The next claims have each under
-  // the group's one look.
+  // **Never mixed.** Two shots of one group have the same version, and only their balances can make
+  // their values differ.
   claim if succeeds {
     every a in result {
       every b in result {
-        if a.group == b.group { a.version == b.version }
+        if a.group == b.group {
+          a.version == b.version
+            and if identical(@saved_balance(a.group, a.shot), @saved_balance(b.group, b.shot)) {
+              identical(a.values, b.values)
+            }
+        }
       }
     }
   }
@@ -378,6 +427,20 @@ pub fn State.all_looks(self) -> List<ShotLook> {
 
 // Returns each of a group's shots with its balance, in the order of their names.
 pub fn State.balances_in(self, group: Name) -> List<(Name, Balance)> {
+  // It has each of the group's shots once, with the balance that its values come from, and no
+  // others.
+  claim every i in 0..result.size {
+    @shots.row(result[i].0)?.group == group
+      and identical(result[i].1, @saved_balance(group, result[i].0))
+      and every earlier in 0..i { result[earlier].0 != result[i].0 }
+  }
+
+  claim every name: Name {
+    if @shots.row(name)?.group == group {
+      any listed in result { listed.0 == name }
+    }
+  }
+
   @shots.all_with_key(it => it.group, group).keys().map(shot => (shot, @balance_of(group, shot)))
 }
 
