@@ -405,6 +405,7 @@ test "whatever fails, what a subscriber was shown survives a power failure" {
     subscribe_to_sc12()
     (request, changed) = each(
       (nudge_red("sc12", 0, "0.5"), update("sc12", 1, "1.500000", ["12A"])),
+      ("BALANCE sc12 0 2 1 1 0 0 0 1 12A", update("sc12", 1, "2.000000", ["12A"])),
       ("ADD sc12 12B", update("sc12", 0, "1.000000", ["12A", "12B"])),
       ("REMOVE 12A", update("sc12", 0, "1.000000", [])),
     )
@@ -666,6 +667,44 @@ test "a balance is rounded before it's checked, and may take a shot past a milli
     expect send("ann", "GET 13A")
       == "OK 1\n13A sc13 2 {six("10000000 0.111111 0 -1000000 0 0 1 1 1 1")}"
     expect send("ann", nudge_red("sc13", 2, "-1")) == "OK 3"
+  })
+}
+
+test "when a BALANCE and a NUDGE name one version at once, one is told to redo it" {
+  with_server(() => {
+    expect send("dit", "ADD sc12 12A 12B") == "OK 0"
+    (balanced, nudged) = simulate(
+      only: [],
+      () => tasks.all(
+        () => send("ann", "BALANCE sc12 0 2 1 1 0 0 0 1 12B"),
+        () => send("bo", nudge_red("sc12", 0, "0.5")),
+      ),
+    )
+    expect [balanced, nudged].sorted() == ["ERR stale 1", "OK 1"]
+
+    (a, b) = if balanced == "OK 1" { ("1.000000", "2.000000") } else { ("1.500000", "1.500000") }
+    expect send("monitor", "GET 12A 12B")
+      == "OK 2\n12A sc12 1 {with_red(a)}\n12B sc12 1 {with_red(b)}"
+  })
+}
+
+test "a shot that's moved as it's balanced takes no balance with it" {
+  with_server(() => {
+    expect send("dit", "ADD sc12 12A 12B") == "OK 0"
+    (balanced, moved) = simulate(
+      only: [],
+      () => tasks.all(
+        () => send("ann", "BALANCE sc12 0 2 1 1 0 0 0 1 12A 12B"),
+        () => send("dit", "REMOVE 12B\nADD sc13 12B"),
+      ),
+    )
+    expect moved == "OK\nOK 0"
+    expect balanced is "OK 1" | "ERR no_shot 12B" | "ERR taken 12B sc13"
+    expect send("monitor", "GET 12B") == "OK 1\n12B sc13 0 {neutral}"
+
+    shown = if balanced == "OK 1" { "1 {with_red("2.000000")}" } else { "0 {neutral}" }
+    expect send("dit", "REMOVE 12B\nADD sc12 12B").starts_with("OK\nOK ")
+    expect send("monitor", "GET 12A 12B") == "OK 2\n12A sc12 {shown}\n12B sc12 {shown}"
   })
 }
 

@@ -106,3 +106,58 @@ test "at no step does a group show mixed versions" {
 test "at no step does the export mix versions or leave out a shot" {
   with saved_state.Store = database.open_in("day") { race_while_checking(export_is_unmixed) }
 }
+
+// ## Balances
+
+// From an even version this nudges. From an odd one it gives a1 and a2 the next version as their
+// red gain. So the version says what every shot has to show.
+fn nudge_or_balance() -> Bool {
+  seen = database.state().group("a").version
+  if seen % 2 == 0 { return nudge("a") }
+  numbers = [F64(seen + 1), 1.0, 1.0, 0.0, 0.0, 0.0, 1.0]
+  _ = database.change(
+    rules.no_caller(),
+    (state, tx) => state.balance("a", seen, numbers, ["a1", "a2"], tx.now),
+  ) catch _ {
+    return false
+  }
+
+  true
+}
+
+fn has_lines_starting(text: Str, starts: [Text]) -> Bool {
+  lines = text.lines()
+  lines.size == starts.size and every at, start in starts { lines[at].starts_with(start) }
+}
+
+fn every_shot_matches_its_version() -> Bool {
+  state = database.state()
+  {
+    version = state.group("a").version
+    slope = 1 + (version + 1) / 2
+    gain = max(version - version % 2, 1)
+    has_lines_starting(update(state, "a") + show(state, "a"), [
+      "UPDATE a {version} 3",
+      "a1 a {version} {gain * slope}.000000 ",
+      "a2 a {version} {gain * slope}.000000 ",
+      "a3 a {version} {slope}.000000 ",
+      "OK 4",
+      "a {version} {slope}.000000 ",
+      "a1 {gain}.000000 ",
+      "a2 {gain}.000000 ",
+      "a3 1.000000 ",
+    ])
+  } catch _ {
+    false
+  }
+}
+
+test "at no step is a scene half balanced" {
+  with saved_state.Store = database.open_in("day") {
+    add("a", ["a1", "a2", "a3"])
+    expect nudge("a")
+    always(every_shot_matches_its_version, () => simulate(() => {
+      _ = tasks.map_index(2, _ => nudge_or_balance() and nudge_or_balance() and nudge_or_balance())
+    }))
+  }
+}
