@@ -1,14 +1,14 @@
 # On-set look trim server
 
-A TCP server where colorists trim the looks of groups of shots while monitors show them. A look is an ASC CDL: a slope, an offset and a power for each channel, and a saturation. Every trim is on disk before anyone sees it, and the day's final looks can be exported for the grading suite.
+A TCP server where colorists trim the looks of groups of shots while monitors show them. A look is an ASC CDL: a slope, an offset and a power for each channel, and a saturation. Each shot also has a balance, which keeps its camera matched to the others through every trim. Every trim is on disk before anyone sees it, and the day's final looks can be exported for the grading suite.
 
 Build it with `stet build`, and start it with a folder for the shooting day:
 
     tmp/main --listen 127.0.0.1:9000 --data data/day-01
 
-Starting it again on the same folder carries on that day's session. There's no sign-in or encryption, so listen only on a network that you trust.
+Starting it again on the same folder carries on that day's session, and a new folder starts an empty day. There's no sign-in or encryption, so listen only on a network that you trust.
 
-The session log is kept in memory too. Give the server at least 64 MB, and 200 MB more for each million trims in a day.
+The session log is kept in memory too. Give the server at least 64 MB, and 200 MB more for each million trims in a day. A BALANCE takes about 200 bytes more for each shot that it names.
 
 ## The protocol
 A request is one line of words. Here `>` marks what a client sends:
@@ -21,32 +21,49 @@ A request is one line of words. Here `>` marks what a client sends:
     ERR stale 1
     > NUDGE sc12 1 0 0 0 0.01 0 0 0 0 0 0
     OK 2
+    > BALANCE sc12 2 1.1 1 1 0 0 0 0.5 12B
+    OK 3
+    > SHOW sc12
+    OK 3
+    sc12 3 1.100000 1.000000 0.900000 0.010000 0.000000 0.000000 1.000000 1.000000 1.000000 1.200000
+    12A 1.000000 1.000000 1.000000 0.000000 0.000000 0.000000 1.000000
+    12B 1.100000 1.000000 1.000000 0.000000 0.000000 0.000000 0.500000
     > SUBSCRIBE sc12
     OK
-    UPDATE sc12 2 2
-    12A sc12 2 1.100000 1.000000 0.900000 0.010000 0.000000 0.000000 1.000000 1.000000 1.000000 1.200000
-    12B sc12 2 1.100000 1.000000 0.900000 0.010000 0.000000 0.000000 1.000000 1.000000 1.000000 1.200000
+    UPDATE sc12 3 2
+    12A sc12 3 1.100000 1.000000 0.900000 0.010000 0.000000 0.000000 1.000000 1.000000 1.000000 1.200000
+    12B sc12 3 1.210000 1.000000 0.900000 0.010000 0.000000 0.000000 1.000000 1.000000 1.000000 0.600000
 
 VALUES is ten numbers: the red, green and blue slopes, then the three offsets, the three powers and the saturation. A *shot line* is `SHOT GROUP VERSION VALUES`. A name is 1 to 64 ASCII letters, digits, `_`, `-` and `.`.
+
+NUMBERS is a balance: the red, green and blue gains (0 to 10), three lifts (−1 to 1) and a saturation factor (0 to 4). It starts neutral, at `1 1 1 0 0 0 1`. A shot shows its balance under its group's look:
+- slope = gain × the group's slope
+- offset = lift × the group's slope + the group's offset
+- power = the group's power
+- saturation = factor × the group's saturation, stopping at 4
+
+So a group's shots share one version, but may differ in values. **Start a SET from SHOW's values, and not a shot's,** or that shot's balance will be applied twice.
 
 | Request | What it does | Reply |
 |-|-|-|
 | `ADD GROUP SHOT…` | Puts shots in a group. A new group has the neutral look, at version 0 | `OK VERSION` |
-| `REMOVE SHOT` | Takes a shot out of its group | `OK` |
-| `SET GROUP VERSION VALUES` | Gives the group new values. VERSION is the one you were looking at | `OK NEW_VERSION` |
+| `REMOVE SHOT` | Takes a shot out of its group. It has its balance again if it's added back, and starts neutral in any other | `OK` |
+| `SET GROUP VERSION VALUES` | Gives the group's own look new values. VERSION is the one you were looking at | `OK NEW_VERSION` |
 | `NUDGE GROUP VERSION VALUES` | Adds to its values. Slopes and powers stop at 0, and the saturation at 0 and 4 | `OK NEW_VERSION` |
+| `BALANCE GROUP VERSION NUMBERS SHOT…` | Replaces the balance of 1 to 100 of the group's shots, all or nothing. It's a trim too | `OK NEW_VERSION` |
 | `GET SHOT…` | Reads any shots, all at one moment | `OK N`, and N shot lines |
-| `SUBSCRIBE GROUP` | Sends an update now, and whenever the group's look or shots change | `OK` |
+| `SHOW GROUP` | Reads the group's own look and its shots' balances, all at one moment | `OK N`, and N lines: `GROUP VERSION VALUES`, then `SHOT NUMBERS` for each shot in byte order |
+| `SUBSCRIBE GROUP` | Sends an update now, and whenever the group is trimmed or its shots change | `OK` |
 | `UNSUBSCRIBE GROUP` | Stops those updates | `OK` |
-| `LOG GROUP VERSION` | Lists the group's next 1,000 trims after that version, each with the look that it left | `OK N`, and N lines of `VERSION TIME set\|nudge VALUES` |
-| `EXPORT` | Writes every shot's current look as a .ccc file | `OK N`, and the file's N lines |
+| `LOG GROUP VERSION` | Lists the group's next 1,000 trims after that version, each with the look or the balance that it left | `OK N`, and N lines of `VERSION TIME set\|nudge VALUES` or `VERSION TIME balance NUMBERS SHOT…`, with each shot once, in byte order |
+| `EXPORT` | Writes every shot's current values as a .ccc file. A removed shot isn't exported | `OK N`, and the file's N lines |
 
 An update is `UPDATE GROUP VERSION N` and N shot lines, one for each of the group's shots. It may come between two replies, but never inside one. A monitor that falls behind first gets the updates that the network already holds, which can be thousands, and then skips to the latest version. So it should read all that has arrived before it draws.
 
 | Error | Meaning |
 |-|-|
 | `ERR stale VERSION` | The group is at this version, and not the one that you named |
-| `ERR range` | A SET is out of bounds, or a trim would take a value past ±1,000,000 |
+| `ERR range` | A SET or a BALANCE is out of bounds, or a trim would take the group's own look past ±1,000,000 |
 | `ERR no_group GROUP`, `ERR no_shot SHOT` | It doesn't exist |
 | `ERR taken SHOT GROUP` | The shot is in that other group |
 | `ERR args`, `ERR bad_name`, `ERR bad_number` | There are too few or too many arguments, or one is malformed |
@@ -69,31 +86,35 @@ That replaces day-01.ccc only if the whole export arrived.
 
 ## What's proved
 These take the library's store to work as it's documented. A change that they call accepted can still be refused if the disk or memory is full or failing.
-- **Shots are never mixed.** In one reply, update or export, two shots of a group have the same version and values, which are their group's current ones.
-- **No shot is left out.** An update has one line for each of its group's shots, and the export has one correction for each of the day's. Neither has any others. A GET has a line for each shot that it names, in that order.
+- **Shots are never mixed.** In one reply, update or export, two shots of a group have the same version, which is their group's current one, and each shows its own balance under the group's current look.
+- **A shot's values follow the four formulas,** each to the nearest millionth. No slope or power is below zero, and the saturation is from 0 to 4.
+- **No shot is left out.** An update has one line for each of its group's shots, and the export has one correction for each of the day's. Neither has any others. A GET has a line for each shot that it names, in that order. SHOW gathers each of the group's shots once, with the balance that its values come from.
 - **An accepted trim raises its group's version by exactly one,** and changes no other group. No saved change skips a version, takes one back, or alters a look without raising it.
-- **A trim that names any other version changes nothing,** and is refused with the current one. A trim that names the current version is accepted if the look that it gives is in range.
+- **A trim that names any other version changes nothing,** and is refused with the current one. A SET or a NUDGE that names the current version is accepted if the look that it gives is in range. So is a BALANCE, if its shots are in the group and its rounded numbers are in range.
 - **No look has a slope or a power below zero, or a saturation outside 0 to 4.** A nudge adds each of its numbers to the matching one, rounds to six places and stops at those bounds, which never get it refused. A SET leaves just its own numbers, rounded to six places, and is refused if one of those is out of range.
-- **Each trim's look is in the session log,** and nothing there is changed or removed.
-- **ADD and REMOVE affect just the shots that they name,** and move no look or version. Any shot can be removed. An ADD is accepted if none of its shots is in another group, and there would be room even if all of them were new.
+- **A BALANCE gives the shots that it names just its own numbers,** rounded to six places. It changes no other balance and no group's look, and no other request changes a balance.
+- **No saved change alters a balance without raising its group's version,** or removes one. So a shot, a group and a version always mean the same values.
+- **Each trim's look is in the session log,** as are a BALANCE's numbers and shots, and nothing there is changed or removed.
+- **ADD and REMOVE affect just the shots that they name,** and move no look, balance or version. Any shot can be removed. An ADD is accepted if none of its shots is in another group, and there would be room even if all of them were new.
 - **Every shot's group exists,** in any data that this server has saved.
-- **Each saved change to a group's look or shots makes an update due** for its subscribers, and so does subscribing, even again. A connection can subscribe to any 256 groups, and can still repeat one of those.
+- **Each saved change to a group's look, balances or shots makes an update due** for its subscribers, and so does subscribing, even again. A connection can subscribe to any 256 groups, and can still repeat one of those.
 
-The store also checks every change as the server runs, and saves nothing if it breaks the rules on versions, on the log, on a shot's group existing, or on making an update due. Each look's bounds are checked as it's loaded.
+The store also checks every change as the server runs, and saves nothing if it breaks the rules on versions, on balances, on the log, on a shot's group existing, or on making an update due. The bounds of each look and balance are checked as it's loaded.
 
 The proofs start from a request that has been parsed, and end at the lines of a GET, an update or the export. They don't cover:
-- How a look's numbers are written, or the text of a one-line reply, such as `OK 2` or `ERR stale 2`.
+- How numbers are written, or the text of SHOW, of LOG or of a one-line reply, such as `OK 2` or `ERR stale 2`.
 - What's inside one of the export's corrections, including its shot's name and its values.
 - The code that runs a connection, which carries out each request, saves a change before confirming it, and sends the updates that are due.
 
 ## What's only tested
-- Parsing, refusals at the quotas, the order of shots in an update or the export, LOG's replies, and the timeouts.
+- Parsing, refusals at the quotas, the order of a BALANCE's other refusals, the order of shots in a listing, SHOW's and LOG's replies, and the timeouts.
+- That a balance starts neutral and then shows just the group's look, and that a folder from before there were balances reads as it did.
 - That the export has the same numbers as the monitors. It has been read by an XML parser, but not by a real grading suite.
 - That a subscriber ends up on the latest look, and that a stuck one holds nobody up.
 - That a confirmed trim is never lost, and that no monitor is shown one that could be. Simulations try crashes, power failures, and a disk that's slow, full or failing.
-- That every read still works, at its largest, once the session log has filled the memory.
+- That every read still works, at its largest, once the session log has filled the memory, with SETs or with balances.
 - That the commands above save a whole export or nothing.
 
-Generated requests are run on the whole server, and its replies, pushed updates, log and export are compared with a plain model. Two simulations check at every step that no group is mixed, for monitors and in the export, while colorists race.
+Generated requests are run on the whole server, and its replies, pushed updates, log and export are compared with a plain model. Two simulations check at every step that no group is mixed, for monitors and in the export, while colorists race. A third checks that no scene is half balanced.
 
 Nothing tests `ERR busy`.
