@@ -323,11 +323,7 @@ pub fn State.balance(
   group.note_balance(seen)
   @check_all_in(name, shots)
   balance = Balance.from_numbers(numbers) else fail Rejection.range
-  for done, shot in shots {
-    invariant every earlier in shots[..done] {
-      identical(@balances.row((name, earlier)), some(balance))
-    }
-
+  for shot in shots {
     invariant every key: (Name, Name) {
       identical(@balances.row(key), (old @balances).row(key))
         or (key.0 == name and shots.has(key.1) and @balances.row(key) is not none)
