@@ -36,10 +36,10 @@ fn add(group: Name, shots: [Name]) {
 }
 
 // Whether each group has one version throughout these replies, and each shot has had just that many
-// nudges.
+// nudges. This runs at every step, so it splits only the start of each line.
 fn is_unmixed(text: Str) -> Bool {
   var versions = Map<Text, Text>()
-  text.lines().all(line => match line.words().list()[..] {
+  text.lines().all(line => match line.first_bytes(24).words().list()[..] {
     ["OK", _] => true
     ["UPDATE", group, version, _] => versions.get_or_insert(group, version) == version
     [_, group, version, red_slope, ..] => versions.get_or_insert(group, version) == version
