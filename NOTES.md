@@ -1,7 +1,8 @@
 # Notes
 
 ## Open questions about the spec
-There are none.
+1. **Is it all right that a RENAME sometimes has to wait for a trim?** Its ticket allows any name that no shot has now, and raises no version. But after `REMOVE 12C`, `RENAME 12A 12C` could give 12C a second set of values at one version, against rule 9. I kept the rule, so just those renames are refused until the group's next trim. Swapping two differently balanced shots' names therefore takes a trim in the middle.
+2. **Is one gap in rule 9 acceptable, on a day that an earlier build began?** That build kept no trace of a removed shot that was never balanced. Until its group's next trim, a balanced shot can be renamed to it, even if it left at the current version. Closing the gap would refuse ordinary renames in those folders, which the ticket says have to work.
 
 ## Rules that must always hold
 1. I never see two shots of one group at different look versions, in a reply, an update or an export.
@@ -14,6 +15,8 @@ There are none.
 8. Every shot, on the monitors and in the export, shows exactly its own balance under its group's look at the version shown, with no negative slope or power, and a saturation from 0 to 4.
 9. A given shot, group and version always mean the same values.
 10. Trimming a group never alters a balance, and balancing shots never alters the group's look or any other shot's values.
+11. A renamed shot shows exactly the values that it showed before, and no other shot's values change.
+12. No update, SHOW or export has a renamed shot under both names, or under neither, even after a crash.
 
 ## Other rules
 - Saturation runs from 0 to 4.
@@ -23,10 +26,14 @@ There are none.
 - A removed shot isn't exported.
 - Each of a shot's values is worked out exactly, and rounded once to six places. An exact half may go either way. The limit of ±1,000,000 is on the group's own look, so a shot's values may pass it.
 - A balance belongs to that shot in that group, and starts neutral, also in a folder from before there were balances. A shot that's removed and added back has it again, even after a restart.
+- A RENAME leaves the old name as REMOVE would, with its balance kept. The shot's balance, even a neutral one, replaces any that was kept for the new name in that group. Balances kept in other groups stay as they are.
+- A RENAME isn't a trim, so LOG doesn't list it, and earlier lines keep the names that they had. It's saved before it's confirmed or shown, and needs no room under the quotas on shots.
+- A RENAME that's well formed gets the first refusal that applies: `no_shot`, `taken` if any shot has the new name, `recently_used`, and then `not_saved`.
+- A RENAME gets `recently_used` if the new name has had other values in that group at its current version. In a group that hasn't been trimmed since an earlier build wrote it, any name with a kept balance counts as having been there.
 - A BALANCE that's well formed gets the first refusal that applies: `no_group`, `stale`, `no_shot` or `taken` for the first named shot that isn't in the group, `range`, and then `not_saved`.
 - Every value is rounded to six decimal places when a trim is applied, before its range is checked. So a nudge of less than half a millionth has no effect.
 - A trim that leaves the values as they were still raises the version.
-- Adding or removing a shot doesn't change a version, so two updates in a row may have the same one.
+- Adding, removing or renaming a shot doesn't change a version, so two updates in a row may have the same one.
 - A group is never removed, even when it's empty, so none of its versions is used twice.
 - A shot that's removed and added to another group takes that group's look and version, which may be lower.
 - ADD is all or nothing, and leaves alone a shot that's already in the group.
