@@ -6,11 +6,23 @@ import ./rejection { Rejection }
 
 pub type Version = Int where it >= 0
 
-pub type Group { pub readonly look: Look, pub readonly version: Version, shot_changes: Int }
+// How much is known of the shots that have left a group at its current version.
+pub type Departures =
+  | all_noted     // Each is in State's `departures`.
+  | before_notes  // The version is from a build that noted none.
+
+pub type Group {
+  pub readonly look: Look,
+  pub readonly version: Version,
+  shot_changes: Int,
+  pub readonly departures: Departures = :before_notes,
+}
 
 pub Group is store.Row
 
-pub fn Group.new() -> Group { Group { look: Look.neutral(), version: 0, shot_changes: 0 } }
+pub fn Group.new() -> Group {
+  Group { look: Look.neutral(), version: 0, shot_changes: 0, departures: :all_noted }
+}
 
 // This rises whenever subscribers need an update, which is for a trim or a change to the shots.
 pub fn Group.revision(self) -> Int { @version + @shot_changes }
@@ -31,13 +43,18 @@ pub fn Group.apply(edit self, seen: Version, trim: Trim) {
 
   @check_seen(seen)
   @look = @look.trimmed(trim) else fail Rejection.range
-  @version += 1
+  @raise_version()
 }
 
 // A BALANCE is a trim too, but it leaves the group's own look alone.
 pub fn Group.note_balance(edit self, seen: Version) {
   @check_seen(seen)
+  @raise_version()
+}
+
+fn Group.raise_version(edit self) {
   @version += 1
+  @departures = :all_noted  // No shot has left at the new version.
 }
 
 fn Group.check_seen(self, seen: Version) {

@@ -32,6 +32,9 @@ pub type State {
 
   // The key is a group and a shot. A row stays when its shot is removed, in case that comes back.
   balances: store.Table<(Name, Name), Balance> = store.Table(),
+
+  // The key is a group and a shot, and the value is the group's version when that shot last left.
+  departures: store.Table<(Name, Name), Version> = store.Table(),
 }
 
 pub State is store.Tables
@@ -96,6 +99,13 @@ pub State is saved_state.Stored {
 
     kept_moves = tx.keeps_rule("a shot that joins or leaves raises the revision", moves_are_news)
     proved require kept_moves
+
+    leavers_are_known = after.shots.all_changes(before.shots, (name, was, _) => {
+      was is not some(shot) or after.may_have_shown(shot.group, name)
+    })
+
+    kept_leavers = tx.keeps_rule("a shot that leaves a group is remembered", leavers_are_known)
+    proved require kept_leavers
 
     if not tx.skips_proof {
       proved require if before.has_every_shots_group() { after.has_every_shots_group() }
@@ -219,6 +229,20 @@ pub fn State.remove_shot(edit self, name: Name) {
   group.note_shot_change()
   @groups.put(shot.group, group)
   @shots.remove(name)
+  @departures.put((shot.group, name), group.version)
+}
+
+// Whether clients may have been shown this shot in this group, at the group's current version.
+fn State.may_have_shown(self, group: Name, shot: Name) -> Bool {
+  row = @groups.get(group) else return false
+  if @shots.get(shot)?.group == group or @departures.get((group, shot)) == row.version {
+    return true
+  }
+
+  match row.departures {
+    :all_noted => false
+    :before_notes => @balances.has((group, shot))  // That's the only trace that a shot left then.
+  }
 }
 
 spec fn State.has_room(self, group: Name, new_shots: Int) -> Bool {

@@ -87,12 +87,39 @@ test "a shot can't join or leave a group without its subscribers hearing" {
   }) == rule
 }
 
+test "a shot can't leave a group without being remembered" {
+  expect rule_broken_by(state => {
+    state.remove_shot("a1")
+    state.departures.remove(("a", "a1"))
+  }) == "a shot that leaves a group is remembered"
+}
+
 test "a revision can't go back, even if the look and the version stay" {
   expect rule_broken_by(state => {
     var other = Group.new()
     other.apply(0, trim_of(:set, 2.0))
     state.groups.put("a", other)
   }) == "each edit of a group raises its revision"
+}
+
+// ## Shots that have left
+
+test "a shot that left is remembered in just its own group, until that's trimmed" {
+  var state = State {}
+  _ = state.add_shots("a", ["a1", "a2"])
+  state.remove_shot("a2")
+  _ = state.add_shots("b", ["b1"])
+  _ = state.trim("b", 0, trim_of(:set, 2.0), Moment.epoch())
+  expect state.may_have_shown("a", "a1") and state.may_have_shown("a", "a2")
+  expect not state.may_have_shown("a", "b1") and not state.may_have_shown("b", "a2")
+
+  if each(false, true) {
+    nudge(edit state, 0)
+  } else {
+    _ = state.balance("a", 0, [0.5; 7], ["a1"], Moment.epoch())
+  }
+
+  expect state.may_have_shown("a", "a1") and not state.may_have_shown("a", "a2")
 }
 
 // ## Quotas
