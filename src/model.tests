@@ -258,6 +258,7 @@ fn run_on_draft(edit draft: State, request: Request) -> Text {
     :trim(group, seen, trim) => "OK {draft.trim(group, seen, trim, Moment.epoch())}\n"
     :balance(group, seen, numbers, shots) =>
       "OK {draft.balance(group, seen, numbers, shots, Moment.epoch())}\n"
+    :rename(shot, new_name) => "OK {draft.rename_shot(shot, new_name)}\n"
     :get(shots) => replies.looks(draft, shots)
     :show(group) => replies.show(draft, group)
     :log(group, after) => replies.log_page(draft, replies.choose_log_page(draft, group, after))

@@ -15,6 +15,7 @@ const max_shots_per_balance = 100
 pub type Request =
   | add(group: Name, shots: List<Name>)
   | remove(shot: Name)
+  | rename(shot: Name, new_name: Name)
   | get(shots: List<Name>)
   | show(group: Name)
   | trim(group: Name, seen: Version, trim: Trim)
@@ -26,7 +27,7 @@ pub type Request =
 
 pub fn Request.is_write(self) -> Bool {
   match self {
-    :add(_, _) | :remove(_) | :trim(_, _, _) | :balance(_, _, _, _) => true
+    :add(_, _) | :remove(_) | :rename(_, _) | :trim(_, _, _) | :balance(_, _, _, _) => true
     :get(_) | :show(_) | :subscribe(_) | :unsubscribe(_) | :log(_, _) | :export => false
   }
 }
@@ -36,6 +37,7 @@ pub fn parse(line: [u8]) -> Request {
   match words[..] {
     ["ADD", group, _, ..] => :add(parse_name(group), parse_shots(words[2..]))
     ["REMOVE", shot] => :remove(parse_name(shot))
+    ["RENAME", shot, new_name] => :rename(parse_name(shot), parse_name(new_name))
     ["GET", _, ..] => :get(parse_shots(words[1..]))
     ["SHOW", group] => :show(parse_name(group))
     ["SET", group, seen, ..] => parse_trim(:set, group, seen, words[3..])
@@ -51,7 +53,7 @@ pub fn parse(line: [u8]) -> Request {
 }
 
 fn is_command(word: Str) -> Bool {
-  word is "ADD" | "REMOVE" | "GET" | "SHOW" | "SET" | "NUDGE" | "BALANCE" | "SUBSCRIBE"
+  word is "ADD" | "REMOVE" | "RENAME" | "GET" | "SHOW" | "SET" | "NUDGE" | "BALANCE" | "SUBSCRIBE"
     | "UNSUBSCRIBE" | "LOG" | "EXPORT"
 }
 

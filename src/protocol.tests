@@ -2,6 +2,7 @@ test "no text after a command makes it an unknown one" (rest: Text) {
   verb = each(
     "ADD",
     "REMOVE",
+    "RENAME",
     "GET",
     "SHOW",
     "SET",

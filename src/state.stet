@@ -78,13 +78,13 @@ pub State is saved_state.Stored {
     proved require kept_groups
 
     // With the first rule, this makes a shot, a group and a version always mean the same values.
-    balances_are_trims = after.balances.all_changes(before.balances, ((group, shot), _, now) => {
+    balances_stay = after.balances.all_changes(before.balances, ((group, shot), _, now) => {
       now is not none
         and after.shots.get(shot)?.group == group
-        and is_balance_step(before, after, group)
+        and (is_balance_step(before, after, group) or is_rename_to(before, after, group, shot))
     })
 
-    kept_balances = tx.keeps_rule("only a trim of its own changes a balance", balances_are_trims)
+    kept_balances = tx.keeps_rule("only a BALANCE or a RENAME changes a balance", balances_stay)
     proved require kept_balances
 
     // A subscriber is only sent a group whose revision has moved, so these two keep it up to date.
@@ -126,6 +126,16 @@ fn is_balance_step(before: State, after: State, group: Name) -> Bool {
     and after.groups.get(group) is some(now)
     and now.version == was.version + 1
     and now.look == was.look
+}
+
+// Whether a change gives `name` the balance of a shot that leaves the group, and is free to.
+fn is_rename_to(before: State, after: State, group: Name, name: Name) -> Bool {
+  balance = after.balance_of(group, name)
+  is_made_up = after.shots.all_changes(before.shots, (old_name, was, now) => {
+    not (was?.group == group and now is none and before.balance_of(group, old_name) == balance)
+  })
+
+  not is_made_up and not before.shots.has(name) and not before.would_clash(group, name, balance)
 }
 
 // Reads rely on this. It's true of a new State, and `rules` shows that every change keeps it true.
@@ -230,6 +240,32 @@ pub fn State.remove_shot(edit self, name: Name) {
   @groups.put(shot.group, group)
   @shots.remove(name)
   @departures.put((shot.group, name), group.version)
+}
+
+// Returns the group's version. The old name is left as a removed shot's is.
+pub fn State.rename_shot(edit self, name: Name, new_name: Name) -> Version {
+  shot = @shots.get(name) else fail Rejection.no_shot(name)
+  if @shots.get(new_name) is some(other) { fail Rejection.taken(new_name, other.group) }
+  group = shot.group
+  balance = @balance_of(group, name)
+  if @would_clash(group, new_name, balance) { fail Rejection.recently_used(new_name, group) }
+
+  @remove_shot(name)  // This comes first, since the group or the day may be full.
+  @shots.insert(new_name, Shot { group })
+
+  // A neutral shot needs no row, unless there's an earlier shot's to replace.
+  if @balances.has((group, name)) or @balances.has((group, new_name)) {
+    @balances.put((group, new_name), balance)
+  }
+
+  @group(group).version
+}
+
+// Whether this balance would give a name a second set of values at its group's current version.
+fn State.would_clash(self, group: Name, name: Name, balance: Balance) -> Bool {
+  @may_have_shown(group, name)
+    and @groups.get(group) is some(row)
+    and balance.under(row.look) != @balance_of(group, name).under(row.look)
 }
 
 // Whether clients may have been shown this shot in this group, at the group's current version.

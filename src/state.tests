@@ -55,7 +55,7 @@ fn balance(edit state: State) { _ = state.balance("a", 1, [0.5; 7], ["a1"], Mome
 test "a balance can't change without a version of its own, or for another group's shot" {
   expect is_allowed(state => balance(edit state))
 
-  rule = "only a trim of its own changes a balance"
+  rule = "only a BALANCE or a RENAME changes a balance"
   expect rule_broken_by(state => state.balances.put(("a", "a1"), Balance.neutral())) == rule
   expect rule_broken_by(state => {
     nudge(edit state, 1)
@@ -65,6 +65,21 @@ test "a balance can't change without a version of its own, or for another group'
   expect rule_broken_by(state => {
     balance(edit state)
     state.balances.put(("a", "gone"), Balance.neutral())
+  }) == rule
+}
+
+test "a new name can only get the balance of a shot that leaves" {
+  expect is_allowed(state => _ = state.rename_shot("a1", "a2"))
+
+  rule = "only a BALANCE or a RENAME changes a balance"
+  expect rule_broken_by(state => {
+    _ = state.rename_shot("a1", "a2")
+    state.balances.put(("a", "a2"), Balance.from_numbers([0.5; 7]) else panic("it's in range"))
+  }) == rule
+
+  expect rule_broken_by(state => {
+    _ = state.add_shots("a", ["a2"])
+    state.balances.put(("a", "a2"), Balance.neutral())
   }) == rule
 }
 

@@ -81,6 +81,10 @@ fn respond(
       database.change(rules.no_caller(), (state, _) => state.remove_shot(shot))
       "OK\n"
     }
+    :rename(shot, new_name) => {
+      version = database.change(rules.no_caller(), (state, _) => state.rename_shot(shot, new_name))
+      "OK {version}\n"
+    }
     :trim(group, seen, trim) => {
       version = save_trim((state, now) => state.trim(group, seen, trim, now))
       "OK {version}\n"
