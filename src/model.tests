@@ -22,6 +22,7 @@ type Step =
   | add(GroupName, ShotName)
   | add_two(GroupName, ShotName, ShotName)
   | remove(ShotName)
+  | rename(ShotName, ShotName)
   | set(GroupName, Seen, Tenths)
   | nudge(GroupName, Seen, [Tenths; 10])
   | balance(GroupName, Seen, GivenBalance, ShotName, ShotName?)
@@ -35,6 +36,9 @@ data Model {
   shots: Map<ShotName, ModelShot> = Map(),
   trims: List<ModelTrim> = [],
   balances: Map<(GroupName, ShotName), List<Int>> = Map(),
+
+  // The values that each shot has had, in each group and at each version.
+  history: Map<(ShotName, GroupName, Int), List<Int>> = Map(),
 }
 
 fn words_of(tenths: [Int]) -> Text { words_of_hundredths(tenths.map(n => n * 10)) }
@@ -55,6 +59,10 @@ fn bounded(at: Int, tenths: Int) -> Int {
 
 // Returns the request, and the reply that it should get.
 fn Model.take_step(edit self, step: Step) -> (Text, Text) {
+  for name, shot in copy @shots {
+    @history[(name, shot.group, shot.look.version)] = @shown(name, shot)
+  }
+
   match step {
     :add(group, shot) => @add(group, [shot])
     :add_two(group, first, second) => @add(group, [first, second])
@@ -62,6 +70,7 @@ fn Model.take_step(edit self, step: Step) -> (Text, Text) {
       was_there = @shots.swap_remove(shot) is not none
       ("REMOVE {shot.name}", if was_there { "OK\n" } else { "ERR no_shot {shot.name}\n" })
     }
+    :rename(shot, new_name) => @rename(shot, new_name)
     :set(group, seen, value) => @trim("SET", group, seen, [Int(value); 10])
     :nudge(group, seen, values) => @trim("NUDGE", group, seen, values.map(value => Int(value)))
     :balance(group, seen, given, first, second) => {
@@ -84,6 +93,24 @@ fn Model.add(edit self, group: GroupName, shots: [ShotName]) -> (Text, Text) {
   look = @groups.get_or_insert(group, ModelLook {})
   for shot in shots { @shots[shot] = ModelShot { group, look } }
   (request, "OK {look.version}\n")
+}
+
+fn Model.rename(edit self, name: ShotName, new_name: ShotName) -> (Text, Text) {
+  request = "RENAME {name.name} {new_name.name}"
+  shot = @shots.get(name) else return (request, "ERR no_shot {name.name}\n")
+  if @shots.get(new_name) is some(found) {
+    return (request, "ERR taken {new_name.name} {found.group.name}\n")
+  }
+
+  if @history.get((new_name, shot.group, shot.look.version)) is some(earlier)
+      and earlier != @shown(name, shot) {
+    return (request, "ERR recently_used {new_name.name} {shot.group.name}\n")
+  }
+
+  @balances[(shot.group, new_name)] = @balance_of(shot.group, name)
+  @shots[new_name] = shot
+  @shots.swap_remove(name)
+  (request, "OK {shot.look.version}\n")
 }
 
 fn Seen.version(self, current: Int) -> Int {
@@ -271,9 +298,9 @@ fn run_on_draft(edit draft: State, request: Request) -> Text {
   }
 }
 
-test "replies agree with a model that keeps a look for each shot" (steps: List<Step>) {
+fn expect_model_agrees(steps: [Step]) {
   var saved = State.new(), model = Model {}
-  for step in [Step.add(:a, :x)] + steps {
+  for step in steps {
     (request, reply) = model.take_step(step)
     expect run(edit saved, request) == reply
     for (read, expected) in model.reads() {
@@ -287,11 +314,15 @@ test "replies agree with a model that keeps a look for each shot" (steps: List<S
   }
 }
 
+test "replies agree with a model that keeps a look for each shot" (steps: List<Step>) {
+  expect_model_agrees([Step.add(:a, :x)] + steps)
+}
+
 // This doesn't use the model's replies. The harm would be a monitor that keeps a shot's values
 // until its version moves, and is left showing the wrong ones.
-test "a shot, a group and a version always mean the same values" (steps: List<Step>) {
+fn expect_values_are_stable(steps: [Step]) {
   var saved = State.new(), model = Model {}, first_lines = Map<Text, Text>()
-  for step in [Step.add_two(:a, :x, :y)] + steps {
+  for step in steps {
     _ = run(edit saved, model.take_step(step).0)
     for shot in ShotName.all {
       reply = run(edit saved, "GET {shot.name}")
@@ -299,6 +330,27 @@ test "a shot, a group and a version always mean the same values" (steps: List<St
       expect first_lines.get_or_insert("{name} {group} {version}", reply) == reply
     }
   }
+}
+
+test "a shot, a group and a version always mean the same values" (steps: List<Step>) {
+  expect_values_are_stable([Step.add_two(:a, :x, :y)] + steps)
+}
+
+// These steps keep freeing names and using them again, mostly with no trim between.
+type Shuffle = add(ShotName) | remove(ShotName) | rename(ShotName, ShotName) | trim
+
+test "both of those hold as a balanced scene's names are shuffled" (shuffles: List<Shuffle>) {
+  warm = GivenBalance { gains: [20, 10, 10], lifts: [0, 0, 0], factor: 10 }
+  steps = [Step.add_two(:a, :x, :y), :balance(:a, :current, warm, :x, none)]
+    + shuffles.map(shuffle => match shuffle {
+      :add(shot) => Step.add(:a, shot)
+      :remove(shot) => Step.remove(shot)
+      :rename(shot, new_name) => Step.rename(shot, new_name)
+      :trim => Step.nudge(:a, :current, [0; 10])
+    })
+
+  expect_values_are_stable(steps)
+  expect_model_agrees(steps)
 }
 
 // ## The whole server, with a monitor that subscribes and a power supply that fails
