@@ -43,3 +43,4 @@
 - A group has to exist before it's subscribed to. Subscribing again sends its update again.
 - A connection with no subscription is closed after an hour of silence. Any connection is closed if a request takes 30 seconds to arrive, or if it reads nothing for a minute while the server has more to send than the network will hold.
 - The session log and the balances stay in memory, and have no quota. Trims get `ERR not_saved` once they fill the disk, or their share of the memory, which is 70% less about 30 MB. Reads and the export still work then. So do ADD and REMOVE, unless it's the disk that's full.
+- What's kept of removed and renamed shots' old names counts toward that share, and may go a few MB past it. So a RENAME still works when the log is full, and gets `ERR not_saved` once that's gone too. A REMOVE then works without noting the name, so every name counts as having been in that group until its next trim.

@@ -9,6 +9,7 @@ pub type Version = Int where it >= 0
 // How much is known of the shots that have left a group at its current version.
 pub type Departures =
   | all_noted     // Each is in State's `departures`.
+  | some_unnoted  // One left when there was no memory to note it.
   | before_notes  // The version is from a build that noted none.
 
 pub type Group {
@@ -28,6 +29,8 @@ pub fn Group.new() -> Group {
 pub fn Group.revision(self) -> Int { @version + @shot_changes }
 
 pub fn Group.note_shot_change(edit self) { @shot_changes += 1 }
+
+pub fn Group.lose_track_of_departures(edit self) { @departures = :some_unnoted }
 
 // `seen` is the version that the colorist was looking at.
 pub fn Group.apply(edit self, seen: Version, trim: Trim) {

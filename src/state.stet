@@ -155,6 +155,11 @@ pub fn State.group(self, name: Name) -> Group {
 
 pub fn State.count_shots(self) -> Size { @shots.size() }
 
+// How many more shots and groups the quotas allow, together.
+pub fn State.count_free_rows(self) -> Int {
+  max_shots - @shots.size() + max_groups - @groups.size()
+}
+
 pub fn State.count_shots_in(self, group: Name) -> Int { @shots.count_by(it => it.group, group) }
 
 // Puts shots in a group, which is created if it's new, and returns the group's version. It's safe
@@ -220,7 +225,8 @@ pub fn State.add_shots(edit self, group: Name, shots: [Name]) -> Version {
 }
 
 // The shot's group stays, even if it's now empty, so that its versions are never used again.
-pub fn State.remove_shot(edit self, name: Name) {
+// Without `has_memory`, this adds no row.
+pub fn State.remove_shot(edit self, name: Name, has_memory: Bool = true) {
   // Any shot can be removed. No other goes with it, and no look, balance or version moves.
   claim identical(@balances, old @balances)
   claim succeeds == ((old @shots).row(name) is not none)
@@ -237,9 +243,14 @@ pub fn State.remove_shot(edit self, name: Name) {
   shot = @shots.get(name) else fail Rejection.no_shot(name)
   var group = @groups.get(shot.group) else panic("a shot's group is never removed")
   group.note_shot_change()
+  if has_memory {
+    @departures.put((shot.group, name), group.version)
+  } else {
+    group.lose_track_of_departures()
+  }
+
   @groups.put(shot.group, group)
   @shots.remove(name)
-  @departures.put((shot.group, name), group.version)
 }
 
 // Returns the group's version. The old name is left as a removed shot's is.
@@ -277,6 +288,7 @@ fn State.may_have_shown(self, group: Name, shot: Name) -> Bool {
 
   match row.departures {
     :all_noted => false
+    :some_unnoted => true
     :before_notes => @balances.has((group, shot))  // That's the only trace that a shot left then.
   }
 }

@@ -137,6 +137,19 @@ test "a shot that left is remembered in just its own group, until that's trimmed
   expect state.may_have_shown("a", "a1") and not state.may_have_shown("a", "a2")
 }
 
+test "once a shot has left unnoted, only a rename that can't clash is accepted until a trim" {
+  var state = State {}
+  _ = state.add_shots("a", ["a1", "a2", "a3"])
+  _ = state.balance("a", 0, [0.5; 7], ["a1"], Moment.epoch())
+  state.remove_shot("a2", has_memory: false)
+  expect state.departures.size() == 0
+
+  expect state.rename_shot("a1", "a2") fails Rejection.recently_used("a2", "a")
+  expect state.rename_shot("a3", "a4") == 1
+  nudge(edit state, 1)
+  expect state.rename_shot("a1", "a2") == 2
+}
+
 // ## Quotas
 
 test "there's room for 10,000 groups, and an empty one still counts" {

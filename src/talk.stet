@@ -33,8 +33,8 @@ pub fn handle_connection(edit connection: listener.Connection) {
         Rejection(:unknown) => return connection.send(Rejection.unknown.reply())
         Rejection(reason) => reason.reply()
         listener.EndReason(reason) => fail reason
-        LogIsFull(_) => {
-          Log.line("can't save a trim: the session log has filled its share of the memory")
+        MemoryIsFull(_) => {
+          Log.line("can't save a trim or a rename: the day has filled its share of the memory")
           "ERR not_saved\n"
         }
         error.Error(failure) => {
@@ -78,19 +78,25 @@ fn respond(
       "OK {version}\n"
     }
     :remove(shot) => {
-      database.change(rules.no_caller(), (state, _) => state.remove_shot(shot))
+      has_memory = config.has_memory_for_growth(memory_kept_from_old_names())
+      database.change(rules.no_caller(), (state, _) => state.remove_shot(shot, has_memory))
       "OK\n"
     }
     :rename(shot, new_name) => {
-      version = database.change(rules.no_caller(), (state, _) => state.rename_shot(shot, new_name))
+      version =
+        save_growth(memory_kept_from_old_names(), (state, _) => state.rename_shot(shot, new_name))
       "OK {version}\n"
     }
     :trim(group, seen, trim) => {
-      version = save_trim((state, now) => state.trim(group, seen, trim, now))
+      version =
+        save_growth(memory_kept_from_log, (state, now) => state.trim(group, seen, trim, now))
       "OK {version}\n"
     }
     :balance(group, seen, numbers, shots) => {
-      version = save_trim((state, now) => state.balance(group, seen, numbers, shots, now))
+      version = save_growth(
+        memory_kept_from_log,
+        (state, now) => state.balance(group, seen, numbers, shots, now),
+      )
       "OK {version}\n"
     }
     :get(shots) => {
@@ -121,20 +127,32 @@ fn respond(
   }
 }
 
-// Only trims add to the tables with no quota, so they have to leave this much memory free. That's
+// Trims add to tables that have no quota, so they have to leave this much memory free. That's
 // enough for the largest reply, an export or a page of balances from the log, and for 1 KB to store
 // each shot and a group.
 const memory_kept_from_log = max_shots * (ccc.memory_per_shot + 1024)
 
-type LogIsFull {}
+// A shot takes about 350 bytes, and a group takes less.
+const memory_per_row = 384
 
-fn save_trim(apply: fn(edit State, Moment) -> Version fails Rejection) -> Version {
-  has_room = config.has_memory_for_growth(memory_kept_from_log)
+// What's kept of old names has no quota either. It may use what shots and groups don't need of that
+// 1 KB, so a name can still be corrected once the log is full.
+fn memory_kept_from_old_names() -> Int {
+  max_shots * ccc.memory_per_shot + database.state().count_free_rows() * memory_per_row
+}
+
+type MemoryIsFull {}
+
+fn save_growth(
+  kept_free: Int,
+  apply: fn(edit State, Moment) -> Version fails Rejection,
+) -> Version {
+  has_room = config.has_memory_for_growth(kept_free)
   database.change(rules.no_caller(), (state, tx) => {
     version = apply(edit state, tx.now)
 
     // This comes second, so that the repeat of a trim that landed is still told that it's stale.
-    if not has_room { fail LogIsFull {} }
+    if not has_room { fail MemoryIsFull {} }
     version
   })
 }
