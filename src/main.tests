@@ -408,6 +408,7 @@ test "whatever fails, what a subscriber was shown survives a power failure" {
       ("BALANCE sc12 0 2 1 1 0 0 0 1 12A", update("sc12", 1, "2.000000", ["12A"])),
       ("ADD sc12 12B", update("sc12", 0, "1.000000", ["12A", "12B"])),
       ("REMOVE 12A", update("sc12", 0, "1.000000", [])),
+      ("RENAME 12A 12B", update("sc12", 0, "1.000000", ["12B"])),
     )
     (reply, during) = simulate(
       () => tasks.all(() => send("colorist", request), () => write_bytes("monitor", [], 1s))
@@ -881,6 +882,65 @@ test "a RENAME leaves the balances that other groups keep under either name" {
   })
 }
 
+// This leaves sc12 at version 1, where 12A has twice the red slope of 12B.
+fn balance_one_of_two() {
+  expect send("dit", "ADD sc12 12A 12B\nBALANCE sc12 0 2 1 1 0 0 0 1 12A") == "OK 0\nOK 1"
+}
+
+test "whatever fails, a shot has just one of its names, with its balance" {
+  with_server(() => {
+    balance_one_of_two()
+    reply = simulate(() => send("colorist", "RENAME 12A 12C"))
+    wait(10s)  // A rename whose connection was lost may still be on its way to the disk.
+    power_loss()
+    start([])
+
+    renamed = ["12B {neutral}", "12C {with_red("2.000000")}"]
+    was_saved = exported_shots() == renamed
+    expect was_saved or exported_shots() == ["12A {with_red("2.000000")}", "12B {neutral}"]
+    if reply == "OK 1" { expect was_saved }
+    if reply == "ERR not_saved" { expect not was_saved }
+
+    expect send("again", "RENAME 12A 12C") == if was_saved { "ERR no_shot 12A" } else { "OK 1" }
+    expect exported_shots() == renamed
+  })
+}
+
+test "when two shots ask for one name at once, only one gets it, and a trim isn't made stale" {
+  with_server(() => {
+    balance_one_of_two()
+    requests = ["RENAME 12A new", "RENAME 12B new", nudge_red("sc12", 1, "1")]
+    replies = simulate(only: [], () => tasks.map_index(3, i => send("client-{i}", requests[i])))
+    expect replies[2] == "OK 2"
+
+    (a, b) = (with_red("4.000000"), with_red("2.000000"))
+    if replies[0] is "OK 1" | "OK 2" {
+      expect replies[1] == "ERR taken new sc12"
+      expect exported_shots() == ["12B {b}", "new {a}"]
+    } else {
+      expect replies[0] == "ERR taken new sc12" and replies[1] is "OK 1" | "OK 2"
+      expect exported_shots() == ["12A {a}", "new {b}"]
+    }
+  })
+}
+
+test "a shot that's renamed as it's balanced has the balance just if that was accepted" {
+  with_server(() => {
+    balance_one_of_two()
+    replies = simulate(
+      only: [],
+      () => tasks.all(
+        () => send("ann", "BALANCE sc12 1 3 1 1 0 0 0 1 12A"),
+        () => send("dit", "RENAME 12A new"),
+      ),
+    )
+    expect replies == ("OK 2", "OK 2") or replies == ("ERR no_shot 12A", "OK 1")
+
+    red = if replies.0 == "OK 2" { "3.000000" } else { "2.000000" }
+    expect exported_shots() == ["12B {neutral}", "new {with_red(red)}"]
+  })
+}
+
 // ## Connections
 
 test "a bad argument keeps the connection, and a line that isn't a command closes it" {
@@ -899,8 +959,13 @@ test "a reply isn't held back while a later request waits for the disk" {
   with_server(() => {
     expect send("dit", "ADD sc12 12A") == "OK 0"
     set_disk_fault(:slow(2s))
-    write =
-      each("ADD sc12 12B", "REMOVE 12A", "SET sc12 0 {neutral}", "BALANCE sc12 0 2 1 1 0 0 0 1 12A")
+    write = each(
+      "ADD sc12 12B",
+      "REMOVE 12A",
+      "RENAME 12A 12B",
+      "SET sc12 0 {neutral}",
+      "BALANCE sc12 0 2 1 1 0 0 0 1 12A",
+    )
     expect write_bytes("dit", "GET 12A\n{write}\n", 1s).bytes() == "OK 1\n12A sc12 0 {neutral}\n"
   })
 }

@@ -161,3 +161,48 @@ test "at no step is a scene half balanced" {
     }))
   }
 }
+
+// ## Renames
+
+fn rename(shot: Name, new_name: Name) {
+  _ = database.change(rules.no_caller(), (state, _) => state.rename_shot(shot, new_name)) catch _ {}
+}
+
+// Whether an update, SHOW and the export all have a1, and one other shot with a red gain of 2.
+fn has_just_one_name() -> Bool {
+  state = database.state()
+  {
+    pushed = update(state, "a")
+    name = (pushed.lines().last() else "").cut(' ').0
+    corrections = export(state).split_text("<ColorCorrection id=").list()
+    has_lines_starting(pushed + show(state, "a"), [
+      "UPDATE a 1 2",
+      "a1 a 1 1.000000 ",
+      "{name} a 1 2.000000 ",
+      "OK 3",
+      "a 1 1.000000 ",
+      "a1 1.000000 ",
+      "{name} 2.000000 ",
+    ])
+      and corrections.size == 3
+      and corrections[2].starts_with("\"{name}\"")
+      and corrections[2].contains("<Slope>2.000000 ")
+  } catch _ {
+    false
+  }
+}
+
+test "at no step does a shot have two names or none, or lose its balance" {
+  with saved_state.Store = database.open_in("day") {
+    add("a", ["a1", "a2"])
+    _ = database.change(
+      rules.no_caller(),
+      (state, tx) => state.balance("a", 0, [2.0, 1.0, 1.0, 0.0, 0.0, 0.0, 1.0], ["a2"], tx.now),
+    )
+
+    renames: List<(Name, Name)> = [("a2", "a3"), ("a2", "a4"), ("a3", "a2")]
+    always(has_just_one_name, () => simulate(() => {
+      _ = tasks.map(renames, ((shot, new_name)) => rename(shot, new_name))
+    }))
+  }
+}
