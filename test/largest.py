@@ -81,6 +81,17 @@ def fill_with_shots():
     return [shot for shots in groups.values() for shot in shots]
 
 
+def rename_a_full_group(shots):
+    """Renames the last 1,000 of a full day's shots, and returns the day's names."""
+    client, group = Client(), long_name("g9")
+    new_names = [long_name(f"t{s:03}") for s in range(1000)]
+    for shot, new_name in zip(shots[-1000:], reversed(new_names)):
+        expect(client.ask(f"RENAME {shot} {new_name}"), "OK 1")
+    expect(client.ask(f"SUBSCRIBE {group}"), "OK")
+    expect(client.lines_after(client.line()), [f"{shot} {group} 1 {WIDEST}" for shot in new_names])
+    return shots[:-1000] + new_names
+
+
 def export_at_once(shots):
     def export(_):
         client = Client()
@@ -112,6 +123,6 @@ def subscribe_to_the_most_groups(spare_shot):
 
 with running_server("day"):
     race_colorists_against_monitors()
-    all_shots = fill_with_shots()
+    all_shots = rename_a_full_group(fill_with_shots())
     export_at_once(all_shots)
     subscribe_to_the_most_groups(all_shots[0])
