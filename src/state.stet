@@ -77,7 +77,8 @@ pub State is saved_state.Stored {
     kept_groups = tx.keeps_rule("a shot is only put in a group that exists", groups_exist)
     proved require kept_groups
 
-    // With the first rule, this makes a shot, a group and a version always mean the same values.
+    // With the first rule and the last, this makes a shot, a group and a version always mean the
+    // same values.
     balances_stay = after.balances.all_changes(before.balances, ((group, shot), _, now) => {
       now is not none
         and after.shots.get(shot)?.group == group
@@ -108,6 +109,7 @@ pub State is saved_state.Stored {
     proved require kept_leavers
 
     if not tx.skips_proof {
+      proved require keeps_shown_values(before, after)
       proved require if before.has_every_shots_group() { after.has_every_shots_group() }
     }
   }
@@ -136,6 +138,23 @@ fn is_rename_to(before: State, after: State, group: Name, name: Name) -> Bool {
   })
 
   not is_made_up and not before.shots.has(name) and not before.would_clash(group, name, balance)
+}
+
+// Whether each shot that may have been shown at a version that's still current is remembered, and
+// has the same values. So a shot, a group and a version always mean the same values.
+spec fn keeps_shown_values(before: State, after: State) -> Bool {
+  every group: Name {
+    every shot: Name {
+      if before.may_have_shown(group, shot)
+          and before.groups.row(group) is some(was)
+          and after.groups.row(group) is some(now)
+          and now.version == was.version {
+        after.may_have_shown(group, shot)
+          and after.saved_balance(group, shot).under(now.look)
+            == before.saved_balance(group, shot).under(was.look)
+      }
+    }
+  }
 }
 
 // Reads rely on this. It's true of a new State, and `rules` shows that every change keeps it true.
@@ -255,6 +274,54 @@ pub fn State.remove_shot(edit self, name: Name, has_memory: Bool = true) {
 
 // Returns the group's version. The old name is left as a removed shot's is.
 pub fn State.rename_shot(edit self, name: Name, new_name: Name) -> Version {
+  // **One name.** The shot is in its group under just the new name, and no other shot moves.
+  claim if succeeds {
+    @shots.row(name) is none
+      and @shots.row(new_name) is not none
+      and @shots.row(new_name) == (old @shots).row(name)
+      and every other: Name {
+        other == name or other == new_name or @shots.row(other) == (old @shots).row(other)
+      }
+  }
+
+  // **Same values.** It shows what it showed before, and so does every other shot.
+  claim if succeeds {
+    every other: Name {
+      if (old self).look_of(other) returns was {
+        @look_of(if other == name { new_name } else { other }) returns now
+          and now.group == was.group
+          and now.version == was.version
+          and identical(now.values, was.values)
+      }
+    }
+  }
+
+  // The new name has the shot's balance in this group. Every other balance stays, even the old
+  // name's.
+  claim if succeeds and (old @shots).row(name) is some(was) {
+    identical(@saved_balance(was.group, new_name), (old self).saved_balance(was.group, name))
+      and @balances.differs_only_at(old @balances, (was.group, new_name))
+      and @groups.row(was.group)?.version == result
+  }
+
+  // It isn't a trim.
+  claim identical(@session_log, old @session_log)
+  claim every group: Name {
+    if (old @groups).row(group) is some(was) {
+      @groups.row(group) is some(now) and has_same_look(now, was)
+    }
+  }
+
+  // It's accepted whatever the quotas, unless the new name is in use or may have had other values.
+  claim if fails { identical(self, old self) }
+  claim match ((old @shots).row(name), (old @shots).row(new_name)) {
+    (none, _) => fails Rejection(:no_shot(missing)) and missing == name
+    (some(_), some(other)) =>
+      fails Rejection(:taken(wanted, group)) and wanted == new_name and group == other.group
+    (some(was), none) => fails
+      == (old self).would_clash(was.group, new_name, (old self).saved_balance(was.group, name))
+  }
+
   shot = @shots.get(name) else fail Rejection.no_shot(name)
   if @shots.get(new_name) is some(other) { fail Rejection.taken(new_name, other.group) }
   group = shot.group
@@ -274,6 +341,16 @@ pub fn State.rename_shot(edit self, name: Name, new_name: Name) -> Version {
 
 // Whether this balance would give a name a second set of values at its group's current version.
 fn State.would_clash(self, group: Name, name: Name, balance: Balance) -> Bool {
+  // It never stands in the way of the same values, or of a name that's known not to have been here.
+  claim if result {
+    @groups.row(group) is some(row)
+      and balance.under(row.look) != @saved_balance(group, name).under(row.look)
+      and (@shots.row(name)?.group == group
+        or @departures.row((group, name)) == row.version
+        or row.departures is :some_unnoted
+        or (row.departures is :before_notes and @balances.row((group, name)) is not none))
+  }
+
   @may_have_shown(group, name)
     and @groups.get(group) is some(row)
     and balance.under(row.look) != @balance_of(group, name).under(row.look)
@@ -281,6 +358,9 @@ fn State.would_clash(self, group: Name, name: Name, balance: Balance) -> Bool {
 
 // Whether clients may have been shown this shot in this group, at the group's current version.
 fn State.may_have_shown(self, group: Name, shot: Name) -> Bool {
+  // That's true of each of a group's shots, and `rules` shows that it stays true until a trim.
+  claim if @groups.row(group) is not none and @shots.row(shot)?.group == group { result }
+
   row = @groups.get(group) else return false
   if @shots.get(shot)?.group == group or @departures.get((group, shot)) == row.version {
     return true
