@@ -8,7 +8,7 @@ Build it with `stet build`, and start it with a folder for the shooting day:
 
 Starting it again on the same folder carries on that day's session, and a new folder starts an empty day. There's no sign-in or encryption, so listen only on a network that you trust.
 
-The session log is kept in memory too. Give the server at least 64 MB, and 200 MB more for each million trims in a day. A BALANCE takes about 200 bytes more for each shot that it names.
+The session log is kept in memory too. Give the server at least 64 MB, and 200 MB more for each million trims in a day. A BALANCE takes about 200 bytes more for each shot that it names, and a RENAME or a REMOVE takes up to about 200.
 
 ## The protocol
 A request is one line of words. Here `>` marks what a client sends:
@@ -48,6 +48,7 @@ So a group's shots share one version, but may differ in values. **Start a SET fr
 |-|-|-|
 | `ADD GROUP SHOT…` | Puts shots in a group. A new group has the neutral look, at version 0 | `OK VERSION` |
 | `REMOVE SHOT` | Takes a shot out of its group. It has its balance again if it's added back, and starts neutral in any other | `OK` |
+| `RENAME SHOT NEW` | Gives a shot a name that no shot has now. It keeps its group and its balance, and the old name is left as REMOVE leaves it. It isn't a trim, so it raises no version and LOG doesn't list it | `OK VERSION` |
 | `SET GROUP VERSION VALUES` | Gives the group's own look new values. VERSION is the one you were looking at | `OK NEW_VERSION` |
 | `NUDGE GROUP VERSION VALUES` | Adds to its values. Slopes and powers stop at 0, and the saturation at 0 and 4 | `OK NEW_VERSION` |
 | `BALANCE GROUP VERSION NUMBERS SHOT…` | Replaces the balance of 1 to 100 of the group's shots, all or nothing. It's a trim too | `OK NEW_VERSION` |
@@ -65,14 +66,17 @@ An update is `UPDATE GROUP VERSION N` and N shot lines, one for each of the grou
 | `ERR stale VERSION` | The group is at this version, and not the one that you named |
 | `ERR range` | A SET or a BALANCE is out of bounds, or a trim would take the group's own look past ±1,000,000 |
 | `ERR no_group GROUP`, `ERR no_shot SHOT` | It doesn't exist |
-| `ERR taken SHOT GROUP` | The shot is in that other group |
+| `ERR taken SHOT GROUP` | The shot is in that other group. For a RENAME, a shot in that group has the new name, even if it's the same shot |
+| `ERR recently_used NEW GROUP` | A RENAME's new name has had other values in that group at its current version, or the server can't rule that out |
 | `ERR args`, `ERR bad_name`, `ERR bad_number` | There are too few or too many arguments, or one is malformed |
 | `ERR full` | There's room for 10,000 groups, 10,000 shots, 1,000 shots in a group and 256 subscriptions on a connection |
 | `ERR not_saved` | The disk or memory is full or failing |
 | `ERR maybe_saved` | The disk failed as the change was saved |
 | `ERR unknown`, `ERR too_long`, `ERR busy` | The line isn't a command, it's over 65,130 bytes, or the server is overloaded. The connection is then closed |
 
-A refused request changes nothing. After `ERR maybe_saved` or a lost connection, it's safe to send the same trim again, since it's stale if it landed. Once that's been answered, `LOG` shows what did.
+A refused request changes nothing. After `ERR maybe_saved` or a lost connection, it's safe to send the same trim again, since it's stale if it landed. Once that's been answered, `LOG` shows what did. A RENAME that's sent again gets `ERR no_shot` if it landed, so long as nobody has used the old name since.
+
+A shot, a group and a version always mean the same values. So once a name has left a group, by REMOVE or RENAME, a shot that shows other values can't take it until the group's next trim, and gets `ERR recently_used`. Any trim will do, even `NUDGE GROUP VERSION 0 0 0 0 0 0 0 0 0 0`. A RENAME is checked for `no_shot`, then `taken`, and then that.
 
 To save the day's looks, in bash:
 
@@ -92,14 +96,16 @@ These take the library's store to work as it's documented. A change that they ca
 - **An accepted trim raises its group's version by exactly one,** and changes no other group. No saved change skips a version, takes one back, or alters a look without raising it.
 - **A trim that names any other version changes nothing,** and is refused with the current one. A SET or a NUDGE that names the current version is accepted if the look that it gives is in range. So is a BALANCE, if its shots are in the group and its rounded numbers are in range.
 - **No look has a slope or a power below zero, or a saturation outside 0 to 4.** A nudge adds each of its numbers to the matching one, rounds to six places and stops at those bounds, which never get it refused. A SET leaves just its own numbers, rounded to six places, and is refused if one of those is out of range.
-- **A BALANCE gives the shots that it names just its own numbers,** rounded to six places. It changes no other balance and no group's look, and no other request changes a balance.
-- **No saved change alters a balance without raising its group's version,** or removes one. So a shot, a group and a version always mean the same values.
+- **A BALANCE gives the shots that it names just its own numbers,** rounded to six places. It changes no other balance and no group's look, and no other request but a RENAME changes a balance.
+- **A renamed shot shows just the values that it showed before, and so does every other shot.** In one change it leaves its old name and takes the new one, with its group and its balance. No other balance changes, and no look, version or line of the log.
+- **A RENAME needs no room under the quotas.** It's refused only if the shot is unknown, if the new name is taken, or if that name would change its values and may have been in the group at this version.
+- **A shot, a group and a version always mean the same values,** even if the shot leaves and its name is used again. That leaves out a shot with no balance that was removed by a build from before RENAME, as NOTES.md explains. No saved change removes a balance, or alters one without raising its group's version, except to give a free name the balance of a shot that leaves.
 - **Each trim's look is in the session log,** as are a BALANCE's numbers and shots, and nothing there is changed or removed.
 - **ADD and REMOVE affect just the shots that they name,** and move no look, balance or version. Any shot can be removed. An ADD is accepted if none of its shots is in another group, and there would be room even if all of them were new.
 - **Every shot's group exists,** in any data that this server has saved.
 - **Each saved change to a group's look, balances or shots makes an update due** for its subscribers, and so does subscribing, even again. A connection can subscribe to any 256 groups, and can still repeat one of those.
 
-The store also checks every change as the server runs, and saves nothing if it breaks the rules on versions, on balances, on the log, on a shot's group existing, or on making an update due. The bounds of each look and balance are checked as it's loaded.
+The store also checks every change as the server runs, and saves nothing if it breaks the rules on versions, on balances, on the log, on a shot's group existing, on remembering a shot that leaves, or on making an update due. The bounds of each look and balance are checked as it's loaded.
 
 The proofs start from a request that has been parsed, and end at the lines of a GET, an update or the export. They don't cover:
 - How numbers are written, or the text of SHOW, of LOG or of a one-line reply, such as `OK 2` or `ERR stale 2`.
@@ -109,12 +115,14 @@ The proofs start from a request that has been parsed, and end at the lines of a 
 ## What's only tested
 - Parsing, refusals at the quotas, the order of a BALANCE's other refusals, the order of shots in a listing, SHOW's and LOG's replies, and the timeouts.
 - That a balance starts neutral and then shows just the group's look, and that a folder from before there were balances reads as it did.
+- That a trim frees every name that has left its group, and that shots can be renamed in a folder from before there were renames.
+- That a renamed shot has just one of its names after a crash.
 - That the export has the same numbers as the monitors. It has been read by an XML parser, but not by a real grading suite.
 - That a subscriber ends up on the latest look, and that a stuck one holds nobody up.
 - That a confirmed trim is never lost, and that no monitor is shown one that could be. Simulations try crashes, power failures, and a disk that's slow, full or failing.
-- That every read still works, at its largest, once the session log has filled the memory, with SETs or with balances.
+- That every read still works, at its largest, once the session log has filled the memory, with SETs or with balances. A RENAME still works then, and old names can't take the export's memory.
 - That the commands above save a whole export or nothing.
 
-Generated requests are run on the whole server, and its replies, pushed updates, log and export are compared with a plain model. Two simulations check at every step that no group is mixed, for monitors and in the export, while colorists race. A third checks that no scene is half balanced.
+Generated requests are run on the whole server, and its replies, pushed updates, log and export are compared with a plain model. Two simulations check at every step that no group is mixed, for monitors and in the export, while colorists race. A third checks that no scene is half balanced, and a fourth that a shot never has two names or none.
 
 Nothing tests `ERR busy`.
