@@ -98,8 +98,9 @@ These take the library's store to work as it's documented. A change that they ca
 - **No look has a slope or a power below zero, or a saturation outside 0 to 4.** A nudge adds each of its numbers to the matching one, rounds to six places and stops at those bounds, which never get it refused. A SET leaves just its own numbers, rounded to six places, and is refused if one of those is out of range.
 - **A BALANCE gives the shots that it names just its own numbers,** rounded to six places. It changes no other balance and no group's look, and no other request but a RENAME changes a balance.
 - **A renamed shot shows just the values that it showed before, and so does every other shot.** In one change it leaves its old name and takes the new one, with its group and its balance. No other balance changes, and no look, version or line of the log.
-- **A RENAME needs no room under the quotas.** It's refused only if the shot is unknown, if the new name is taken, or if that name would change its values and may have been in the group at this version.
-- **A shot, a group and a version always mean the same values,** even if the shot leaves and its name is used again. That leaves out a shot with no balance that was removed by a build from before RENAME, as NOTES.md explains. No saved change removes a balance, or alters one without raising its group's version, except to give a free name the balance of a shot that leaves.
+- **A RENAME needs no room under the quotas.** It's accepted if the shot exists and the new name is free, unless the server counts that name as recently used in the group, with other values. Which names it counts is only tested: normally just those that have left the group since its last trim.
+- **A shot, a group and a version always mean the same values,** even if the shot leaves and its name is used again. The proof leaves out shots that were removed by a build from before RENAME. If such a shot had been balanced, the rule is only tested. If it hadn't, a RENAME to its name can break the rule, until the group's next trim.
+- **A balance is never deleted.** It changes only when its group's version rises, or when a RENAME gives a free name its shot's balance.
 - **Each trim's look is in the session log,** as are a BALANCE's numbers and shots, and nothing there is changed or removed.
 - **ADD and REMOVE affect just the shots that they name,** and move no look, balance or version. Any shot can be removed. An ADD is accepted if none of its shots is in another group, and there would be room even if all of them were new.
 - **Every shot's group exists,** in any data that this server has saved.
@@ -108,14 +109,15 @@ These take the library's store to work as it's documented. A change that they ca
 The store also checks every change as the server runs, and saves nothing if it breaks the rules on versions, on balances, on the log, on a shot's group existing, on remembering a shot that leaves, or on making an update due. The bounds of each look and balance are checked as it's loaded.
 
 The proofs start from a request that has been parsed, and end at the lines of a GET, an update or the export. They don't cover:
-- How numbers are written, or the text of SHOW, of LOG or of a one-line reply, such as `OK 2` or `ERR stale 2`.
+- How a line's ten numbers are written, including their order.
+- The text of SHOW, of LOG or of a one-line reply, such as `OK 2` or `ERR stale 2`.
 - What's inside one of the export's corrections, including its shot's name and its values.
 - The code that runs a connection, which carries out each request, saves a change before confirming it, and sends the updates that are due.
 
 ## What's only tested
 - Parsing, refusals at the quotas, the order of a BALANCE's other refusals, the order of shots in a listing, SHOW's and LOG's replies, and the timeouts.
 - That a balance starts neutral and then shows just the group's look, and that a folder from before there were balances reads as it did.
-- That a trim frees every name that has left its group, and that shots can be renamed in a folder from before there were renames.
+- That shots can be renamed in a folder from before there were renames.
 - That a renamed shot has just one of its names after a crash.
 - That the export has the same numbers as the monitors. It has been read by an XML parser, but not by a real grading suite.
 - That a subscriber ends up on the latest look, and that a stuck one holds nobody up.
