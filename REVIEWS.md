@@ -19,3 +19,36 @@ Each of these could hurt a user, though it's documented or comes from the librar
 6. **A missing or mistyped `--data` folder starts an empty day.** With `DATA_THERE=1` in its environment the server refuses to start instead, but README.md doesn't mention that.
 7. **Anyone who can reach the port can trim or rename,** even a monitor. A script on ten connections used up the log's share of 64 MB in about 7 seconds, and all trims then got `ERR not_saved`.
 8. **A power of 0 is exported,** which a grading suite may refuse. I had none to try.
+
+## 2027-01-07, a second look
+**One small bug found,** which takes a failing disk. I ran the built server, and tried what the review above didn't:
+- Disk calls that fail or stall, injected by `strace`, while six colorists raced, and a restart on a disk that refuses writes. No confirmed or shown trim was lost, and no trim that got `not_saved` or `stale` landed.
+- 25 kills and stops under load, 13 of them while the journal was being rewritten, and 164 journals with one bit flipped. The server had all of its data or refused to start.
+- A day of 1.2 million trims in 264 MB, with kills. It restarts in under 3 seconds, and README.md's memory figures are about right.
+- Days' folders inside one another or holding other files, a full day from before there were balances, and going back to older builds, which refuse to drop data.
+- Trims from a subscriber that's flooded with updates, slow monitors, stuck exports, the 30-second timeout on real sockets, HTTP requests, negative zeros and numbers near a float's limits.
+
+### Bugs
+1. **A trim that LOG says didn't land can appear after a restart.** README.md says to send a trim again after `ERR maybe_saved`, and that "once that's been answered, `LOG` shows what did" land.
+
+   **Input.** On a new folder, send `ADD sc12 12A`. Then make the disk fail and stay failed, with `strace -f -o /dev/null -p PID -e inject=fdatasync,ftruncate:error=EIO`, and send:
+
+       > NUDGE sc12 0 0.5 0 0 0 0 0 0 0 0 0
+       ERR maybe_saved
+       > NUDGE sc12 0 0.5 0 0 0 0 0 0 0 0 0
+       ERR not_saved
+       > LOG sc12 0
+       OK 0
+
+   The export has a red slope of 1. Stop the server while the disk is still failing, and start it without `strace`.
+
+   **Right answer.** sc12 is still at version 0 with a red slope of 1, since the repeat was answered and LOG listed no trim. Or else the colorist isn't told that the matter is settled.
+
+   **What it did.** `LOG sc12 0` lists the nudge as version 1, and the export has a red slope of 1.5. So a colorist who followed README.md, and gave up on the trim, gets it on the monitors and in the next export. Only a later trim's `ERR stale 1` tells them. It also happens after a `kill -9`, and when writes fail as on a disk that has gone read-only. If the disk recovers before the stop, the repeat is accepted and lands once.
+
+### For the owner to decide
+These go on from the list above, and I saw them all.
+
+9. **A slow monitor can show a look that's minutes old,** as README.md warns. With 20 shots trimmed about 30 times a second for four minutes, a monitor that drew one update a second ended at version 1,798 of 7,409, three minutes behind. One that drew ten a second was 19 seconds behind.
+10. **The export can get `ERR busy`, which nothing tests.** A full day that had filled 264 MB started with 200 MB, but its export was refused. In 64 MB, twelve clients that asked for exports and read nothing also got a new one refused, though trims and a monitor carried on.
+11. **64 MB allows only about 128 connections,** even idle ones, and the next gets `ERR busy`. README.md gives no limit on connections.
