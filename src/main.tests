@@ -1,7 +1,7 @@
 // These tests run the real main on a simulated network, disk and clock.
 import tasks
 import server/scenarios {
-  checkpoint, close, power_loss, send_sigterm, set_disk_fault, start, wait, write_bytes,
+  checkpoint, close, kill, power_loss, send_sigterm, set_disk_fault, start, wait, write_bytes,
 }
 
 with scenarios
@@ -938,6 +938,60 @@ test "a shot that's renamed as it's balanced has the balance just if that was ac
 
     red = if replies.0 == "OK 2" { "3.000000" } else { "2.000000" }
     expect exported_shots() == ["12B {neutral}", "new {with_red(red)}"]
+  })
+}
+
+// ## Changes in doubt
+
+const red_nudge = "NUDGE sc12 0 0.5 0 0 0 0 0 0 0 0 0"
+
+// The request is left in doubt, and the disk stays failed.
+fn fail_to_sync(request: Str) {
+  expect send("dit", "ADD sc12 12A") == "OK 0"
+  set_disk_fault(:error)
+  expect send("colorist", request) == "ERR maybe_saved"
+}
+
+fn restart_on_working_disk() {
+  kill()
+  set_disk_fault(:ok)
+  start([])
+}
+
+test "a trim stays in doubt on every connection while the disk stays failed" {
+  with_server(() => {
+    fail_to_sync(red_nudge)
+    for name in ["colorist", "other"] { expect send(name, red_nudge) == "ERR maybe_saved" }
+    expect send("monitor", "GET 12A") == "OK 1\n12A sc12 0 {neutral}"
+
+    restart_on_working_disk()
+    expect send("later", red_nudge) is "OK 1" | "ERR stale 1"
+    expect send("later", "LOG sc12 0").starts_with("OK 1\n")
+    expect send("later", "GET 12A") == "OK 1\n12A sc12 1 {with_red("1.500000")}"
+  })
+}
+
+test "the next change that's saved ends the doubt" {
+  with_server(() => {
+    fail_to_sync(red_nudge)
+    set_disk_fault(:ok)
+    expect send("dit", "ADD sc13 13A") == "OK 0"
+    set_disk_fault(:full)
+    expect send("colorist", red_nudge) == "ERR not_saved"
+
+    restart_on_working_disk()
+    expect send("later", "LOG sc12 0") == "OK 0"
+  })
+}
+
+test "a rename stays in doubt too, and lands once" {
+  with_server(() => {
+    fail_to_sync("RENAME 12A 12X")
+    expect send("colorist", "RENAME 12A 12X") == "ERR maybe_saved"
+
+    restart_on_working_disk()
+    expect send("later", "RENAME 12A 12X") is "OK 0" | "ERR no_shot 12A"
+    expect exported_shots() == ["12X {neutral}"]
   })
 }
 

@@ -1,5 +1,6 @@
 # What the Python scripts share. The test runner sets PROGRAM and PORT.
 import os
+import signal
 import socket
 import subprocess
 from contextlib import contextmanager
@@ -10,16 +11,20 @@ WIDEST_BALANCE = " ".join(["10.000000"] * 3 + ["-1.000000"] * 3 + ["4.000000"])
 WIDEST_BALANCED = " ".join(["10000000.000000"] * 3 + ["-2000000.000000"] * 3 + ["1000000.000000"] * 3 + ["4.000000"])
 
 
-@contextmanager
-def running_server(folder, **settings):
+def launch(folder, **settings):
     command = [os.environ["PROGRAM"], "--listen", f"127.0.0.1:{PORT}", "--data", folder]
-    server = subprocess.Popen(command, stdout=subprocess.PIPE, env=os.environ | settings)
+    return subprocess.Popen(command, stdout=subprocess.PIPE, env=os.environ | settings)
+
+
+@contextmanager
+def running_server(folder, ended_by=signal.SIGTERM, **settings):
+    server = launch(folder, **settings)
     try:
         assert server.stdout.readline(), "the server didn't start"
-        yield
+        yield server
     finally:
-        server.terminate()
-    expect(server.wait(30), 0)
+        server.send_signal(ended_by)
+    expect(server.wait(30), 0 if ended_by == signal.SIGTERM else -ended_by)
 
 
 class Client:

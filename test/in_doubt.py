@@ -1,0 +1,51 @@
+#!/usr/bin/env python3
+# Fails the built server's syncs and truncations, with strace. A scene's disk can always truncate,
+# so only here does a change that's in doubt really turn up after a restart.
+import os
+import shutil
+import subprocess
+import sys
+from contextlib import contextmanager
+from pathlib import Path
+from signal import SIGKILL
+
+from harness import Client, expect, running_server
+
+RED = "NUDGE sc12 0 0.5 0 0 0 0 0 0 0 0 0"
+REST = "1.000000 1.000000 0.000000 0.000000 0.000000 1.000000 1.000000 1.000000 1.000000"
+
+
+def skip(reason):
+    Path(os.environ["SKIP_FILE"]).write_text(reason)
+    sys.exit(0)
+
+
+@contextmanager
+def failed_disk(server):
+    if not shutil.which("strace"):
+        skip("strace isn't installed")
+    fault = "inject=fsync,fdatasync,ftruncate:error=EIO"
+    command = ["strace", "-f", "-o", os.devnull, "-p", str(server.pid), "-e", fault]
+    with subprocess.Popen(command, stderr=subprocess.PIPE, text=True) as strace:
+        try:
+            greeting = strace.stderr.readline()
+            if "attached" not in greeting:
+                skip(greeting)
+            yield
+        finally:
+            strace.terminate()
+
+
+with running_server("day", ended_by=SIGKILL) as server:
+    colorist = Client()
+    expect(colorist.ask("ADD sc12 12A"), "OK 0")
+    with failed_disk(server):
+        for client in [colorist, colorist, Client()]:
+            expect(client.ask(RED), "ERR maybe_saved")
+        expect(colorist.listing("GET 12A"), [f"12A sc12 0 1.000000 {REST}"])
+
+with running_server("day"):
+    colorist = Client()
+    assert colorist.ask(RED) in ["OK 1", "ERR stale 1"]
+    expect(len(colorist.listing("LOG sc12 0")), 1)
+    expect(colorist.listing("GET 12A"), [f"12A sc12 1 1.500000 {REST}"])
