@@ -49,3 +49,16 @@ with running_server("day"):
     assert colorist.ask(RED) in ["OK 1", "ERR stale 1"]
     expect(len(colorist.listing("LOG sc12 0")), 1)
     expect(colorist.listing("GET 12A"), [f"12A sc12 1 1.500000 {REST}"])
+
+# A full memory refuses a trim before it reaches the disk, which says nothing of an earlier change.
+# This is too little memory for any trim, and enough for an ADD.
+with running_server("day", STET_MEMORY="36M") as server:
+    colorist, trim = Client(), RED.replace("sc12 0", "sc12 1")
+    expect(colorist.ask(trim), "ERR not_saved")
+    with failed_disk(server):
+        expect(colorist.ask("ADD sc13 13A"), "ERR maybe_saved")
+    expect(colorist.ask(trim), "ERR maybe_saved")
+    expect(colorist.ask(RED), "ERR stale 1")
+    expect(colorist.ask(trim), "ERR maybe_saved")
+    expect(colorist.ask("ADD sc14 14A"), "OK 0")
+    expect(colorist.ask(trim), "ERR not_saved")
