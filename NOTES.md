@@ -17,6 +17,7 @@
 10. Trimming a group never alters a balance, and balancing shots never alters the group's look or any other shot's values.
 11. A renamed shot shows exactly the values that it showed before, and no other shot's values change.
 12. No update, SHOW or export has a renamed shot under both names, or under neither, even after a crash.
+13. If I repeat a change and get `ERR not_saved`, and the server doesn't show that change, it never turns up later, even after a restart.
 
 ## Other rules
 - Saturation runs from 0 to 4.
@@ -31,6 +32,7 @@
 - A RENAME that's well formed gets the first refusal that applies: `no_shot`, `taken` if any shot has the new name, `recently_used`, and then `not_saved`.
 - A RENAME gets `recently_used` if the new name has had other values in that group at its current version. In a group that hasn't been trimmed since an earlier build wrote it, any name with a kept balance counts as having been there.
 - A BALANCE that's well formed gets the first refusal that applies: `no_group`, `stale`, `no_shot` or `taken` for the first named shot that isn't in the group, `range`, and then `not_saved`.
+- Wherever these notes say `not_saved`, it's `maybe_saved` while a change is in doubt. So it waits for the changes that are being saved at that moment. Any change that gets `OK` ends the doubt, even an ADD that adds nothing.
 - Every value is rounded to six decimal places when a trim is applied, before its range is checked. So a nudge of less than half a millionth has no effect.
 - A trim that leaves the values as they were still raises the version.
 - Adding, removing or renaming a shot doesn't change a version, so two updates in a row may have the same one.

@@ -70,11 +70,16 @@ An update is `UPDATE GROUP VERSION N` and N shot lines, one for each of the grou
 | `ERR recently_used NEW GROUP` | A RENAME's new name has had other values in that group at its current version, or the server can't rule that out |
 | `ERR args`, `ERR bad_name`, `ERR bad_number` | There are too few or too many arguments, or one is malformed |
 | `ERR full` | There's room for 10,000 groups, 10,000 shots, 1,000 shots in a group and 256 subscriptions on a connection |
-| `ERR not_saved` | The disk or memory is full or failing |
-| `ERR maybe_saved` | The disk failed as the change was saved |
+| `ERR not_saved` | The disk or memory is full or failing, and no change is in doubt |
+| `ERR maybe_saved` | The disk failed as a change was saved, which leaves that change in doubt. Until the server next saves a change or restarts, every connection gets this in place of `ERR not_saved` |
 | `ERR unknown`, `ERR too_long`, `ERR busy` | The line isn't a command, it's over 65,130 bytes, or the server is overloaded. The connection is then closed |
 
-A refused request changes nothing. After `ERR maybe_saved` or a lost connection, it's safe to send the same trim again, since it's stale if it landed. Once that's been answered, `LOG` shows what did. A RENAME that's sent again gets `ERR no_shot` if it landed, so long as nobody has used the old name since.
+A refused request changes nothing. But a change that's in doubt isn't shown, and **may still turn up after a restart.** After `ERR maybe_saved` or a lost connection, it's safe to send the same trim again, since it's stale if it landed. These replies to the repeat settle the matter:
+- `OK`: it has landed, once.
+- `ERR stale` with a later version than you named: it has landed or never will, and `LOG` shows which.
+- `ERR not_saved`: if the server doesn't show the change now, it never will.
+
+Another `ERR maybe_saved` settles nothing, and nor does any other refusal, or a read that doesn't show the change. But once the server has restarted, or has saved anyone's later change, what it shows is final. A RENAME that's sent again then gets `ERR no_shot` if it landed, so long as nobody has used the old name since. All of this is about a first try that the server had read: it can't know of one that's still on its way.
 
 A shot, a group and a version always mean the same values. So once a name has left a group, by REMOVE or RENAME, a shot that shows other values can't take it until the group's next trim, and gets `ERR recently_used`. Any trim will do, even `NUDGE GROUP VERSION 0 0 0 0 0 0 0 0 0 0`. A RENAME is checked for `no_shot`, then `taken`, and then that.
 
@@ -122,6 +127,7 @@ The proofs start from a request that has been parsed, and end at the lines of a 
 - That the export has the same numbers as the monitors. It has been read by an XML parser, but not by a real grading suite.
 - That a subscriber ends up on the latest look, and that a stuck one holds nobody up.
 - That a confirmed trim is never lost, and that no monitor is shown one that could be. Simulations try crashes, power failures, and a disk that's slow, full or failing.
+- That `ERR not_saved` never comes while a change is in doubt, even if tries overlap or the memory is full. One script fails the built server's disk with strace, and is skipped if it can't.
 - That every read still works, at its largest, once the session log has filled the memory, with SETs or with balances. A RENAME still works then, and old names can't take the export's memory.
 - That the commands above save a whole export or nothing.
 

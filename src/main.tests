@@ -1020,10 +1020,7 @@ fn DiskState.fault(self) -> scenarios.DiskFault {
   }
 }
 
-fn whole_day() -> Text {
-  close("post")  // It may be from before a restart.
-  send("post", "SHOW sc12\nLOG sc12 0\nEXPORT")
-}
+fn whole_day(connection: Str) -> Text { send(connection, "SHOW sc12\nLOG sc12 0\nEXPORT") }
 
 test "not_saved never comes while a change is in doubt, and maybe_saved always has a cause" (
   first: Change,
@@ -1031,7 +1028,7 @@ test "not_saved never comes while a change is in doubt, and maybe_saved always h
 ) {
   with_server(() => {
     expect send("dit", "ADD sc12 12A 12B\nREMOVE 12B") == "OK 0\nOK"
-    var disk = DiskState.works, is_in_doubt = false, version = 0
+    var disk = DiskState.works, is_in_doubt = false, version = 0, client = 0
     for mishap in [Mishap.disk(:fails_to_sync), :change(first, false)] + mishaps {
       match mishap {
         :disk(state) => {
@@ -1039,8 +1036,8 @@ test "not_saved never comes while a change is in doubt, and maybe_saved always h
           set_disk_fault(disk.fault(), optional: true)
         }
         :change(change, on_new_connection) => {
-          if on_new_connection { close("colorist") }
-          reply = send("colorist", change.request(version))
+          if on_new_connection { client += 1 }
+          reply = send("client-{client}", change.request(version))
           if reply == "ERR not_saved" { expect disk is :is_full and not is_in_doubt }
           if reply == "ERR maybe_saved" {
             expect disk is :fails_to_sync or (disk is :is_full and is_in_doubt)
@@ -1051,10 +1048,10 @@ test "not_saved never comes while a change is in doubt, and maybe_saved always h
           if reply.cut(' ').1?.to_int() is some(number) { version = number }
         }
         :restart => {
-          shown = whole_day()
+          shown = whole_day("client-{client}")
           restart_on_working_disk()
-          if not is_in_doubt { expect whole_day() == shown }
-          close("colorist")
+          client += 1
+          if not is_in_doubt { expect whole_day("client-{client}") == shown }
           disk = :works
           is_in_doubt = false
         }

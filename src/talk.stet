@@ -3,12 +3,13 @@ import error
 import net
 import server/config
 import server/listener
-import server/rules
+import server/saved_state
 import ./ccc
 import ./groups { Version }
 import ./protocol { Request }
 import ./rejection { Rejection }
 import ./replies
+import ./saving
 import ./state { database, max_shots, State }
 import ./subscriptions { Subscriptions }
 
@@ -22,6 +23,9 @@ pub const options: listener.Options = listener.Options {
 }
 
 pub fn handle_connection(edit connection: listener.Connection) {
+  // No change can be left in doubt without `saving` knowing.
+  claim never uses saved_state.Database.change except [saving.change]
+
   var subscriptions = Subscriptions.new()
   loop {
     connection.mark_idle()  // A shutdown doesn't wait for a connection that is between requests.
@@ -35,17 +39,22 @@ pub fn handle_connection(edit connection: listener.Connection) {
         listener.EndReason(reason) => fail reason
         MemoryIsFull(_) => {
           Log.line("can't save a trim or a rename: the day has filled its share of the memory")
-          "ERR not_saved\n"
+          reply_to_unsaved()
         }
         error.Error(failure) => {
           Log.line("can't save a change: {failure}")
-          if failure.had_no_effect() { "ERR not_saved\n" } else { "ERR maybe_saved\n" }
+          if failure.had_no_effect() { reply_to_unsaved() } else { "ERR maybe_saved\n" }
         }
       }
     }
 
     connection.send(reply)
   }
+}
+
+// This try had no effect, but it may be the repeat of one that a restart would bring back.
+fn reply_to_unsaved() -> Text {
+  if saving.is_all_settled() { "ERR not_saved\n" } else { "ERR maybe_saved\n" }
 }
 
 // Waits for the next line, but returns none if a subscribed group changes first.
@@ -74,12 +83,12 @@ fn respond(
 
   match request {
     :add(group, shots) => {
-      version = database.change(rules.no_caller(), (state, _) => state.add_shots(group, shots))
+      version = saving.change((state, _) => state.add_shots(group, shots))
       "OK {version}\n"
     }
     :remove(shot) => {
       has_memory = config.has_memory_for_growth(memory_kept_from_old_names())
-      database.change(rules.no_caller(), (state, _) => state.remove_shot(shot, has_memory))
+      saving.change((state, _) => state.remove_shot(shot, has_memory))
       "OK\n"
     }
     :rename(shot, new_name) => {
@@ -148,7 +157,7 @@ fn save_growth(
   apply: fn(edit State, Moment) -> Version fails Rejection,
 ) -> Version {
   has_room = config.has_memory_for_growth(kept_free)
-  database.change(rules.no_caller(), (state, tx) => {
+  saving.change((state, tx) => {
     version = apply(edit state, tx.now)
 
     // This comes second, so that the repeat of a trim that landed is still told that it's stale.
