@@ -12,21 +12,29 @@ from harness import Client, expect, running_server
 
 REST = "1.000000 1.000000 0.000000 0.000000 0.000000 1.000000 1.000000 1.000000 1.000000"
 
+
+def expect_wait(client, shot, name):
+    expect(client.ask(f"RENAME {shot} {name}"), f"ERR recently_used {name} sc12")
+
+
 with tarfile.open(Path(__file__).parent / "day_before_renames.tar.gz") as archive:
     archive.extractall()
 
+# That build didn't note who left. 12D left no trace at all, so it can't be told from a fresh name.
 with running_server("day"):
     client = Client()
-    expect(client.ask("RENAME 12B B002"), "OK 2")
+    for name in ["12D", "B002", "12C"]:
+        expect_wait(client, "12B", name)
+    expect_wait(client, "12A", "12C")
     expect(client.ask("RENAME 12A A001"), "OK 2")
 
 with running_server("day"):
     client = Client()
-    expect(client.listing("GET A001 B002"), [f"A001 sc12 2 1.000000 {REST}", f"B002 sc12 2 2.000000 {REST}"])
+    expect(client.listing("GET A001 12B"), [f"A001 sc12 2 1.000000 {REST}", f"12B sc12 2 2.000000 {REST}"])
+    for name in ["12D", "12C", "12A"]:
+        expect_wait(client, "12B", name)
 
-    # That build didn't note when 12C left, and it may have been shown at this version.
-    for name in ["12C", "12A"]:
-        expect(client.ask(f"RENAME B002 {name}"), f"ERR recently_used {name} sc12")
     expect(client.ask("NUDGE sc12 2 0 0 0 0 0 0 0 0 0 0"), "OK 3")
-    expect(client.ask("RENAME B002 12C"), "OK 3")
-    expect(client.listing("GET 12C"), [f"12C sc12 3 2.000000 {REST}"])
+    for shot, name in [("12B", "12D"), ("12D", "12C"), ("12C", "B002")]:
+        expect(client.ask(f"RENAME {shot} {name}"), "OK 3")
+        expect(client.listing(f"GET {name}"), [f"{name} sc12 3 2.000000 {REST}"])
