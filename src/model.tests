@@ -39,6 +39,9 @@ data Model {
 
   // The values that each shot has had, in each group and at each version.
   history: Map<(ShotName, GroupName, Int), List<Int>> = Map(),
+
+  // The groups that haven't been trimmed since a build from before RENAME wrote them.
+  older_groups: Set<GroupName> = Set(),
 }
 
 fn words_of(tenths: [Int]) -> Text { words_of_hundredths(tenths.map(n => n * 10)) }
@@ -102,8 +105,13 @@ fn Model.rename(edit self, name: ShotName, new_name: ShotName) -> (Text, Text) {
     return (request, "ERR taken {new_name.name} {found.group.name}\n")
   }
 
-  if @history.get((new_name, shot.group, shot.look.version)) is some(earlier)
-      and earlier != @shown(name, shot) {
+  had = if @older_groups.has(shot.group) {
+    some(@shown(new_name, shot))
+  } else {
+    copy @history.get((new_name, shot.group, shot.look.version))
+  }
+
+  if had is some(earlier) and earlier != @shown(name, shot) {
     return (request, "ERR recently_used {new_name.name} {shot.group.name}\n")
   }
 
@@ -164,6 +172,7 @@ fn Model.balance(
 fn Model.accept(edit self, group: GroupName, take look: ModelLook, words: Str) -> Text {
   look.version += 1
   @groups[group] = look
+  @older_groups.swap_remove(group)
   @trims.push(ModelTrim { group, version: look.version, words })
   for name in @shots.keys() {
     if @shots.get(name)?.group == group { @shots[name] = ModelShot { group, look } }
@@ -298,9 +307,16 @@ fn run_on_draft(edit draft: State, request: Request) -> Text {
   }
 }
 
-fn expect_model_agrees(steps: [Step]) {
+// Today's build takes over a day that a build from before RENAME began.
+fn upgrade(edit saved: State, edit model: Model) {
+  state.forget_departures(edit saved)
+  model.older_groups = Set.of(model.groups.keys())
+}
+
+fn expect_model_agrees(steps: [Step], upgrade_at: Int = 0) {
   var saved = State.new(), model = Model {}
-  for step in steps {
+  for at, step in steps {
+    if at == upgrade_at { upgrade(edit saved, edit model) }
     (request, reply) = model.take_step(step)
     expect run(edit saved, request) == reply
     for (read, expected) in model.reads() {
@@ -320,9 +336,10 @@ test "replies agree with a model that keeps a look for each shot" (steps: List<S
 
 // This doesn't use the model's replies. The harm would be a monitor that keeps a shot's values
 // until its version moves, and is left showing the wrong ones.
-fn expect_values_are_stable(steps: [Step]) {
+fn expect_values_are_stable(steps: [Step], upgrade_at: Int = 0) {
   var saved = State.new(), model = Model {}, first_lines = Map<Text, Text>()
-  for step in steps {
+  for at, step in steps {
+    if at == upgrade_at { upgrade(edit saved, edit model) }
     _ = run(edit saved, model.take_step(step).0)
     for shot in ShotName.all {
       reply = run(edit saved, "GET {shot.name}")
@@ -339,18 +356,35 @@ test "a shot, a group and a version always mean the same values" (steps: List<St
 // These steps keep freeing names and using them again, mostly with no trim between.
 type Shuffle = add(ShotName) | remove(ShotName) | rename(ShotName, ShotName) | trim
 
-test "both of those hold as a balanced scene's names are shuffled" (shuffles: List<Shuffle>) {
-  warm = GivenBalance { gains: [20, 10, 10], lifts: [0, 0, 0], factor: 10 }
-  steps = [Step.add_two(:a, :x, :y), :balance(:a, :current, warm, :x, none)]
-    + shuffles.map(shuffle => match shuffle {
-      :add(shot) => Step.add(:a, shot)
-      :remove(shot) => Step.remove(shot)
-      :rename(shot, new_name) => Step.rename(shot, new_name)
-      :trim => Step.nudge(:a, :current, [0; 10])
-    })
+fn Shuffle.step(self) -> Step {
+  match self {
+    :add(shot) => :add(:a, shot)
+    :remove(shot) => :remove(shot)
+    :rename(shot, new_name) => :rename(shot, new_name)
+    :trim => :nudge(:a, :current, [0; 10])
+  }
+}
 
+fn shuffled_scene(shuffles: [Shuffle]) -> List<Step> {
+  warm = GivenBalance { gains: [20, 10, 10], lifts: [0, 0, 0], factor: 10 }
+  [Step.add_two(:a, :x, :y), :balance(:a, :current, warm, :x, none)] + shuffles.map(it => it.step())
+}
+
+test "both of those hold as a balanced scene's names are shuffled" (shuffles: List<Shuffle>) {
+  steps = shuffled_scene(shuffles)
   expect_values_are_stable(steps)
   expect_model_agrees(steps)
+}
+
+test "both of those hold on a day that a build from before RENAME began" (
+  earlier: List<Shuffle>,
+  later: List<Shuffle>,
+) {
+  older_steps = shuffled_scene(earlier.filter(it => it is not :rename(_, _)))
+  first_rename = Step.rename(each(ShotName.all), each(ShotName.all))
+  steps = older_steps + [first_rename] + later.map(it => it.step())
+  expect_values_are_stable(steps, upgrade_at: older_steps.size)
+  expect_model_agrees(steps, upgrade_at: older_steps.size)
 }
 
 // ## The whole server, with a monitor that subscribes and a power supply that fails

@@ -145,16 +145,23 @@ fn is_rename_to(before: State, after: State, group: Name, name: Name) -> Bool {
 spec fn keeps_shown_values(before: State, after: State) -> Bool {
   every group: Name {
     every shot: Name {
-      if before.may_have_shown(group, shot)
+      if before.may_be_known(group, shot)
           and before.groups.row(group) is some(was)
           and after.groups.row(group) is some(now)
           and now.version == was.version {
-        after.may_have_shown(group, shot)
+        after.may_be_known(group, shot)
           and after.saved_balance(group, shot).under(now.look)
             == before.saved_balance(group, shot).under(was.look)
       }
     }
   }
+}
+
+// Whether a client may know a name's values at its group's current version. If any shot could have
+// left without a note, that goes for every name, whatever the code makes of it.
+spec fn State.may_be_known(self, group: Name, shot: Name) -> Bool {
+  @may_have_shown(group, shot)
+    or (@groups.row(group) is some(row) and row.departures is not :all_noted)
 }
 
 // Reads rely on this. It's true of a new State, and `rules` shows that every change keeps it true.

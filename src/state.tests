@@ -119,6 +119,14 @@ test "a revision can't go back, even if the look and the version stay" {
 
 // ## Shots that have left
 
+// Leaves just what a build from before RENAME would have saved.
+pub fn forget_departures(edit state: State) {
+  state.departures.clear()
+  for (name, group) in state.groups.all().to_list() {
+    state.groups.put(name, groups.as_before_renames(group))
+  }
+}
+
 test "a shot that left is remembered in just its own group, until that's trimmed" {
   var state = State {}
   _ = state.add_shots("a", ["a1", "a2"])
