@@ -1,8 +1,7 @@
 # Notes
 
 ## Open questions about the spec
-1. **Is it all right that a RENAME sometimes has to wait for a trim?** Its ticket allows any name that no shot has now, and raises no version. But after `REMOVE 12C`, `RENAME 12A 12C` could give 12C a second set of values at one version, against rule 9. I kept the rule, so just those renames are refused until the group's next trim. Swapping two differently balanced shots' names therefore takes a trim in the middle.
-2. **Is one gap in rule 9 acceptable, on a day that an earlier build began?** That build kept no trace of a removed shot that was never balanced. Until its group's next trim, a balanced shot can be renamed to it, even if it left at the current version. Closing the gap would refuse ordinary renames in those folders, which the ticket says have to work.
+None.
 
 ## Rules that must always hold
 1. I never see two shots of one group at different look versions, in a reply, an update or an export.
@@ -13,7 +12,7 @@
 6. A subscribed monitor always ends up on its group's latest look, and a stuck one holds nobody up.
 7. The export has every shot, with exactly the values that the monitors show.
 8. Every shot, on the monitors and in the export, shows exactly its own balance under its group's look at the version shown, with no negative slope or power, and a saturation from 0 to 4.
-9. A given shot, group and version always mean the same values.
+9. A given shot, group and version always mean the same values, whichever build began the day.
 10. Trimming a group never alters a balance, and balancing shots never alters the group's look or any other shot's values.
 11. A renamed shot shows exactly the values that it showed before, and no other shot's values change.
 12. No update, SHOW or export has a renamed shot under both names, or under neither, even after a crash.
@@ -30,7 +29,7 @@
 - A RENAME leaves the old name as REMOVE would, with its balance kept. The shot's balance, even a neutral one, replaces any that was kept for the new name in that group. Balances kept in other groups stay as they are.
 - A RENAME isn't a trim, so LOG doesn't list it, and earlier lines keep the names that they had. It's saved before it's confirmed or shown, and needs no room under the quotas on shots.
 - A RENAME that's well formed gets the first refusal that applies: `no_shot`, `taken` if any shot has the new name, `recently_used`, and then `not_saved`.
-- A RENAME gets `recently_used` if the new name has had other values in that group at its current version. In a group that hasn't been trimmed since an earlier build wrote it, any name with a kept balance counts as having been there.
+- A RENAME gets `recently_used` if the new name has had other values in that group at its current version. In a group that hasn't been trimmed since a build from before RENAME wrote it, every name counts as having been there, with its kept balance, or neutral if it has none.
 - A BALANCE that's well formed gets the first refusal that applies: `no_group`, `stale`, `no_shot` or `taken` for the first named shot that isn't in the group, `range`, and then `not_saved`.
 - Wherever these notes say `not_saved`, it's `maybe_saved` while a change is in doubt. So it waits for the changes that are being saved at that moment. Any change that gets `OK` ends the doubt, even an ADD that adds nothing.
 - Every value is rounded to six decimal places when a trim is applied, before its range is checked. So a nudge of less than half a millionth has no effect.

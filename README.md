@@ -81,7 +81,7 @@ A refused request changes nothing. But a change that's in doubt isn't shown, and
 
 Another `ERR maybe_saved` settles nothing, and nor does any other refusal, or a read that doesn't show the change. But once the server has restarted, or has saved anyone's later change, what it shows is final. A RENAME that's sent again then gets `ERR no_shot` if it landed, so long as nobody has used the old name since. All of this is about a first try that the server had read: it can't know of one that's still on its way.
 
-A shot, a group and a version always mean the same values. So once a name has left a group, by REMOVE or RENAME, a shot that shows other values can't take it until the group's next trim, and gets `ERR recently_used`. Any trim will do, even `NUDGE GROUP VERSION 0 0 0 0 0 0 0 0 0 0`. A RENAME is checked for `no_shot`, then `taken`, and then that.
+A shot, a group and a version always mean the same values. So once a name has left a group, by REMOVE or RENAME, a shot that shows other values can't take it until the group's next trim, and gets `ERR recently_used`. Any trim will do, even `NUDGE GROUP VERSION 0 0 0 0 0 0 0 0 0 0`. A RENAME is checked for `no_shot`, then `taken`, and then that. A build from before RENAME didn't note who left. So in a group that hasn't been trimmed since one wrote it, every name counts as having left, and a balanced shot may have to wait for a trim even to take a fresh name.
 
 To save the day's looks, in bash:
 
@@ -104,7 +104,7 @@ These take the library's store to work as it's documented. A change that they ca
 - **A BALANCE gives the shots that it names just its own numbers,** rounded to six places. It changes no other balance and no group's look, and no other request but a RENAME changes a balance.
 - **A renamed shot shows just the values that it showed before, and so does every other shot.** In one change it leaves its old name and takes the new one, with its group and its balance. No other balance changes, and no look, version or line of the log.
 - **A RENAME needs no room under the quotas.** It's accepted if the shot exists and the new name is free, unless the server counts that name as recently used in the group, with other values. Which names it counts is only tested: normally just those that have left the group since its last trim.
-- **A shot, a group and a version always mean the same values,** even if the shot leaves and its name is used again. The proof leaves out shots that were removed by a build from before RENAME. If such a shot had been balanced, the rule is only tested. If it hadn't, a RENAME to its name can break the rule, until the group's next trim.
+- **A shot, a group and a version always mean the same values,** even if the shot leaves and its name is used again. That includes names that left under a build from before RENAME. That such a build's groups are recognized as they're loaded is only tested.
 - **A balance is never deleted.** It changes only when its group's version rises, or when a RENAME gives a free name its shot's balance.
 - **Each trim's look is in the session log,** as are a BALANCE's numbers and shots, and nothing there is changed or removed.
 - **ADD and REMOVE affect just the shots that they name,** and move no look, balance or version. Any shot can be removed. An ADD is accepted if none of its shots is in another group, and there would be room even if all of them were new.
@@ -122,7 +122,7 @@ The proofs start from a request that has been parsed, and end at the lines of a 
 ## What's only tested
 - Parsing, refusals at the quotas, the order of a BALANCE's other refusals, the order of shots in a listing, SHOW's and LOG's replies, and the timeouts.
 - That a balance starts neutral and then shows just the group's look, and that a folder from before there were balances reads as it did.
-- That shots can be renamed in a folder from before there were renames.
+- Which renames are accepted in a folder from before there were renames.
 - That a renamed shot has just one of its names after a crash.
 - That the export has the same numbers as the monitors. It has been read by an XML parser, but not by a real grading suite.
 - That a subscriber ends up on the latest look, and that a stuck one holds nobody up.

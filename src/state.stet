@@ -354,8 +354,7 @@ fn State.would_clash(self, group: Name, name: Name, balance: Balance) -> Bool {
       and balance.under(row.look) != @saved_balance(group, name).under(row.look)
       and (@shots.row(name)?.group == group
         or @departures.row((group, name)) == row.version
-        or row.departures is :some_unnoted
-        or (row.departures is :before_notes and @balances.row((group, name)) is not none))
+        or row.departures is not :all_noted)
   }
 
   @may_have_shown(group, name)
@@ -369,15 +368,9 @@ fn State.may_have_shown(self, group: Name, shot: Name) -> Bool {
   claim if @groups.row(group) is not none and @shots.row(shot)?.group == group { result }
 
   row = @groups.get(group) else return false
-  if @shots.get(shot)?.group == group or @departures.get((group, shot)) == row.version {
-    return true
-  }
-
-  match row.departures {
-    :all_noted => false
-    :some_unnoted => true
-    :before_notes => @balances.has((group, shot))  // That's the only trace that a shot left then.
-  }
+  @shots.get(shot)?.group == group
+    or @departures.get((group, shot)) == row.version
+    or row.departures is not :all_noted
 }
 
 spec fn State.has_room(self, group: Name, new_shots: Int) -> Bool {
