@@ -8,7 +8,22 @@ Build it with `stet build`, and start it with a folder for the shooting day:
 
 Starting it again on the same folder carries on that day's session, and a new folder starts an empty day. There's no sign-in or encryption, so listen only on a network that you trust.
 
+## Memory, connections and `ERR busy`
+Set the server's memory with `STET_MEMORY`. Otherwise it's the container's limit, or the whole machine's memory.
+
+    STET_MEMORY=256M tmp/main --listen 127.0.0.1:9000 --data data/day-01
+
 The session log is kept in memory too. Give the server at least 64 MB, and 200 MB more for each million trims in a day. A BALANCE takes about 200 bytes more for each shot that it names, and a RENAME or a REMOVE takes up to about 200.
+
+**Each MB allows two connections, even idle ones,** so 64 MB allows 128. There can be no more than three quarters of the limit on open files (`ulimit -Hn`), and one public Internet address may be held to half of them. The next client gets `ERR busy` and is closed, unless it can take the place of one that has never sent anything. The others carry on, and once one has left, a new one is served.
+
+**An export needs 2 KB of free memory for each shot,** which is 20 MB for a full day. It waits up to 30 seconds for that, and then gets `ERR busy`. It doesn't wait if its client has closed its sending side, as a pipe into netcat may. The same goes for a large GET, SHOW, LOG or update, though they need less. Nothing is lost. Trims stop in time to leave that memory free, so look for one of these causes:
+
+| Cause | How to get the export |
+|-|-|
+| Other clients asked for exports or other large replies, and haven't read them. A few can be enough in a full 64 MB | Close those clients, and ask again. If you can't find them, restart the server, which closes every connection |
+| The day was started again with less memory than it had before | Restart it with at least as much as it had |
+| Every connection is taken, in which case the refusal comes at once | Close one, or restart with more memory |
 
 ## The protocol
 A request is one line of words. Here `>` marks what a client sends:
@@ -72,7 +87,7 @@ An update is `UPDATE GROUP VERSION N` and N shot lines, one for each of the grou
 | `ERR full` | There's room for 10,000 groups, 10,000 shots, 1,000 shots in a group and 256 subscriptions on a connection |
 | `ERR not_saved` | The disk or memory is full or failing, and no change is in doubt |
 | `ERR maybe_saved` | The disk failed as a change was saved, which leaves that change in doubt. Until the server next saves a change or restarts, every connection gets this in place of `ERR not_saved` |
-| `ERR unknown`, `ERR too_long`, `ERR busy` | The line isn't a command, it's over 65,130 bytes, or the server is overloaded. The connection is then closed |
+| `ERR unknown`, `ERR too_long`, `ERR busy` | The line isn't a command, it's over 65,130 bytes, or the server has no room for the connection or its reply (see above). The connection is then closed |
 
 A refused request changes nothing. But a change that's in doubt isn't shown, and **may still turn up after a restart.** After `ERR maybe_saved` or a lost connection, it's safe to send the same trim again, since it's stale if it landed. These replies to the repeat settle the matter:
 - `OK`: it has landed, once.
@@ -129,8 +144,7 @@ The proofs start from a request that has been parsed, and end at the lines of a 
 - That a confirmed trim is never lost, and that no monitor is shown one that could be. Simulations try crashes, power failures, and a disk that's slow, full or failing.
 - That `ERR not_saved` never comes while a change is in doubt, even if tries overlap or the memory is full. One script fails the built server's disk with strace, and is skipped if it can't.
 - That every read still works, at its largest, once the session log has filled the memory, with SETs or with balances. A RENAME still works then, and old names can't take the export's memory.
+- That 64 MB allows 128 connections, and that an export which got `ERR busy` works once the unread ones are closed, or the day has its memory back.
 - That the commands above save a whole export or nothing.
 
 Generated requests are run on the whole server, and its replies, pushed updates, log and export are compared with a plain model. Two simulations check at every step that no group is mixed, for monitors and in the export, while colorists race. A third checks that no scene is half balanced, and a fourth that a shot never has two names or none.
-
-Nothing tests `ERR busy`.

@@ -3,6 +3,7 @@ import os
 import signal
 import socket
 import subprocess
+from concurrent.futures import ThreadPoolExecutor
 from contextlib import contextmanager
 
 PORT = int(os.environ["PORT"])
@@ -47,6 +48,10 @@ class Client:
     def listing(self, request):
         return self.lines_after(self.ask(request))
 
+    def close(self):
+        self.input.close()
+        self.socket.close()
+
 
 def expect(actual, expected):
     assert actual == expected, f"got {str(actual)[:300]}, and not {str(expected)[:300]}"
@@ -54,3 +59,27 @@ def expect(actual, expected):
 
 def long_name(name):
     return name.ljust(64, "_")
+
+
+def fill_the_day():
+    """Adds 10,000 shots, and trims until the log has used its share of the memory."""
+    groups = {long_name(f"g{g}"): [long_name(f"s{g}-{s:03}") for s in range(1000)] for g in range(10)}
+
+    def fill(group):
+        client = Client()
+        expect(client.ask(f"ADD {group} {' '.join(groups[group])}"), "OK 0")
+        for version in range(100_000):
+            reply = client.ask(f"SET {group} {version} {WIDEST}")
+            if reply == "ERR not_saved":
+                return
+            expect(reply, f"OK {version + 1}")
+        assert False, "the memory never filled"
+
+    with ThreadPoolExecutor(len(groups)) as pool:
+        list(pool.map(fill, groups))
+
+
+def expect_refused_as_busy(request):
+    client = Client()
+    expect(client.ask(request), "ERR busy")
+    expect(client.input.readline(), "")
