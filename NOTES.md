@@ -20,7 +20,7 @@ None.
 
 ## Other rules
 - Saturation runs from 0 to 4.
-- A day is a data folder, so a night shoot can run past midnight. A new folder starts an empty day, even if its name was mistyped, with only a warning in the server's log.
+- A day is a data folder, so a night shoot can run past midnight.
 - There's no sign-in, so anyone who can reach the port may trim, even a monitor.
 - A power of 0 is allowed and exported, though ASC CDL asks for one above zero.
 - A removed shot isn't exported.

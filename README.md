@@ -6,7 +6,18 @@ Build it with `stet build`, and start it with a folder for the shooting day:
 
     tmp/main --listen 127.0.0.1:9000 --data data/day-01
 
-Starting it again on the same folder carries on that day's session, and a new folder starts an empty day. There's no sign-in or encryption, so listen only on a network that you trust.
+There's no sign-in or encryption, so listen only on a network that you trust.
+
+## Carrying on a day
+A new folder starts an empty day, **even if its name is just mistyped.** So after a day's first start, always start it with `DATA_THERE=1`:
+
+    DATA_THERE=1 tmp/main --listen 127.0.0.1:9000 --data data/day-01
+
+That carries on the day's session, after a stop, a kill or a power failure, with nothing to repair. If the folder holds no day, the server exits with code 2 and never listens. It can't tell that you've named another day's folder.
+
+**Don't move, replace or edit the folder or its files while the day is in use,** which includes the time between a kill and the next start. The server may not notice. If a copy is put in the folder's place while it runs, a trim can be confirmed and then lost. If a file is cut short after a kill, or an older copy is put back, it starts from an earlier version, and uses the later ones again for other values.
+
+To back up a day or take it to another disk, first stop the server with Ctrl-C or SIGTERM, and wait for it to exit. Then copy the whole folder, and carry on in just one of the two, with `DATA_THERE=1`.
 
 ## Memory, connections and `ERR busy`
 Set the server's memory with `STET_MEMORY`. Otherwise it's the container's limit, or the whole machine's memory.
@@ -144,6 +155,7 @@ The proofs start from a request that has been parsed, and end at the lines of a 
 - That a confirmed trim is never lost, and that no monitor is shown one that could be. Simulations try crashes, power failures, and a disk that's slow, full or failing.
 - That `ERR not_saved` never comes while a change is in doubt, even if tries overlap or the memory is full. One script fails the built server's disk with strace, and is skipped if it can't.
 - That every read still works, at its largest, once the session log has filled the memory, with SETs or with balances. A RENAME still works then, and old names can't take the export's memory.
+- That `DATA_THERE=1` refuses a folder with no day in it, and that a copy of a stopped day carries on.
 - That 64 MB allows 128 connections, and that an export which got `ERR busy` works once the unread ones are closed, or the day has its memory back.
 - That the commands above save a whole export or nothing.
 

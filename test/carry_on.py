@@ -1,0 +1,44 @@
+#!/usr/bin/env python3
+# Carries on a day in the ways that README.md calls safe.
+import os
+import shutil
+from signal import SIGKILL, SIGTERM
+
+from harness import Client, expect, launch, running_server
+
+REST = "1.000000 1.000000 0.000000 0.000000 0.000000 1.000000 1.000000 1.000000 1.000000"
+
+
+def expect_no_start(folder, exit_code):
+    with launch(folder, DATA_THERE="1") as server:
+        try:
+            expect(server.stdout.readline(), b"")  # It prints a line if it listens.
+            expect(server.wait(30), exit_code)
+        finally:
+            server.kill()
+
+
+def expect_version(version):
+    expect(Client().listing("GET 12A"), [f"12A sc12 {version} {version + 1}.000000 {REST}"])
+
+
+with running_server("day-01"):
+    expect(Client().ask("ADD sc12 12A"), "OK 0")
+
+expect_no_start("dya-01", 2)
+assert not os.path.exists("dya-01")
+os.mkdir("unmounted")
+expect_no_start("unmounted", 2)
+
+with running_server("day-01", DATA_THERE="1"):
+    expect_version(0)
+    expect_no_start("day-01", 3)
+
+# A whole copy of a stopped day has every confirmed trim, however it was stopped.
+folder = "day-01"
+for version, stop in enumerate([SIGTERM, SIGKILL]):
+    with running_server(folder, ended_by=stop, DATA_THERE="1"):
+        expect(Client().ask(f"NUDGE sc12 {version} 1 0 0 0 0 0 0 0 0 0"), f"OK {version + 1}")
+    folder = shutil.copytree(folder, f"copy-{version}")
+    with running_server(folder, DATA_THERE="1"):
+        expect_version(version + 1)
