@@ -109,6 +109,21 @@ Another `ERR maybe_saved` settles nothing, and nor does any other refusal, or a 
 
 A shot, a group and a version always mean the same values. So once a name has left a group, by REMOVE or RENAME, a shot that shows other values can't take it until the group's next trim, and gets `ERR recently_used`. Any trim will do, even `NUDGE GROUP VERSION 0 0 0 0 0 0 0 0 0 0`. A RENAME is checked for `no_shot`, then `taken`, and then that. A build from before RENAME didn't note who left. So in a group that hasn't been trimmed since one wrote it, every name counts as having left, and a balanced shot may have to wait for a trim even to take a fresh name.
 
+**To swap two mislabeled cameras** with one trim, give both of them spare names first. Here sc12 is at version 1:
+
+    > RENAME 12A x
+    OK 1
+    > RENAME 12B y
+    OK 1
+    > NUDGE sc12 1 0 0 0 0 0 0 0 0 0 0
+    OK 2
+    > RENAME x 12B
+    OK 2
+    > RENAME y 12A
+    OK 2
+
+Make that trim even if both shots are neutral, when the renames would be accepted without it. A BALANCE that's on its way under the old names then gets `ERR stale`, and can't land on the wrong camera. If the group hasn't been trimmed since a build from before RENAME wrote it, a balanced shot needs another trim before it can take its spare name.
+
 To save the day's looks, in bash:
 
     exec 3<> /dev/tcp/127.0.0.1/9000
@@ -149,6 +164,7 @@ The proofs start from a request that has been parsed, and end at the lines of a 
 - Parsing, refusals at the quotas, the order of a BALANCE's other refusals, the order of shots in a listing, SHOW's and LOG's replies, and the timeouts.
 - That a balance starts neutral and then shows just the group's look, and that a folder from before there were balances reads as it did.
 - Which renames are accepted in a folder from before there were renames.
+- That the swap above works, and refuses a BALANCE that was made before it.
 - That a renamed shot has just one of its names after a crash.
 - That the export has the same numbers as the monitors. It has been read by an XML parser, but not by a real grading suite.
 - That a subscriber ends up on the latest look, and that a stuck one holds nobody up.

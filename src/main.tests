@@ -869,6 +869,38 @@ test "a name can be used again at once, if it will show the values that it had" 
   })
 }
 
+// README.md's way to swap two names at version 1, with the reply to each request.
+const swap_steps: List<(Text, Text)> = [
+  ("RENAME 12A x", "OK 1"),
+  ("RENAME 12B y", "OK 1"),
+  ("NUDGE sc12 1 0 0 0 0 0 0 0 0 0 0", "OK 2"),
+  ("RENAME x 12B", "OK 2"),
+  ("RENAME y 12A", "OK 2"),
+]
+
+test "two cameras swap names with one trim" {
+  with_server(() => {
+    expect send("dit", "ADD sc12 12A 12B\nBALANCE sc12 0 2 1 1 0 0 0 1 12B") == "OK 0\nOK 1"
+    for (request, reply) in swap_steps { expect send("dit", request) == reply }
+    expect send("monitor", "GET 12A 12B")
+      == "OK 2\n12A sc12 2 {with_red("2.000000")}\n12B sc12 2 {neutral}"
+    expect send("ann", "BALANCE sc12 1 3 1 1 0 0 0 1 12B") == "ERR stale 2"
+  })
+}
+
+test "a BALANCE that arrives during a swap of neutral shots doesn't land on the wrong camera" {
+  with_server(() => {
+    expect send("dit", "ADD sc12 12A 12B\n{nudge_red("sc12", 0, "0")}") == "OK 0\nOK 1"
+    for at, (request, reply) in swap_steps {
+      expect send("dit", request) == reply
+      expect send("ann", "BALANCE sc12 1 3 1 1 0 0 0 1 12A")
+        == if at < 2 { "ERR no_shot 12A" } else { "ERR stale 2" }
+    }
+
+    expect exported_shots() == ["12A {neutral}", "12B {neutral}"]
+  })
+}
+
 test "a RENAME leaves the balances that other groups keep under either name" {
   with_server(() => {
     expect send("dit", "ADD a x y\nBALANCE a 0 2 1 1 0 0 0 1 x") == "OK 0\nOK 1"
