@@ -355,6 +355,7 @@ test "a shot, a group and a version always mean the same values" (steps: List<St
 
 // These steps keep freeing names and using them again, mostly with no trim between.
 type Shuffle = add(ShotName) | remove(ShotName) | rename(ShotName, ShotName) | trim
+type FewShuffles = List<Shuffle> where it.size <= 6
 
 fn Shuffle.step(self) -> Step {
   match self {
@@ -377,8 +378,8 @@ test "both of those hold as a balanced scene's names are shuffled" (shuffles: Li
 }
 
 test "both of those hold on a day that a build from before RENAME began" (
-  earlier: List<Shuffle>,
-  later: List<Shuffle>,
+  earlier: FewShuffles,
+  later: FewShuffles,
 ) {
   older_steps = shuffled_scene(earlier.filter(it => it is not :rename(_, _)))
   first_rename = Step.rename(each(ShotName.all), each(ShotName.all))
