@@ -1,7 +1,7 @@
 # Notes
 
 ## Open questions about the spec
-None.
+1. **Is it enough that rule 13 covers a first try that the server had begun?** If a connection is given up with no reply, its request may still be in the network, or behind others on that connection. A repeat could get `ERR not_saved` from a full disk, and the first try could arrive once there's room. Ruling that out would take an id on each request. It can't happen after `ERR maybe_saved`.
 
 ## Rules that must always hold
 1. I never see two shots of one group at different look versions, in a reply, an update or an export.
@@ -31,7 +31,7 @@ None.
 - A RENAME that's well formed gets the first refusal that applies: `no_shot`, `taken` if any shot has the new name, `recently_used`, and then `not_saved`.
 - A RENAME gets `recently_used` if the new name has had other values in that group at its current version. In a group that hasn't been trimmed since a build from before RENAME wrote it, every name counts as having been there, with its kept balance, or neutral if it has none.
 - A BALANCE that's well formed gets the first refusal that applies: `no_group`, `stale`, `no_shot` or `taken` for the first named shot that isn't in the group, `range`, and then `not_saved`.
-- Wherever these notes say `not_saved`, it's `maybe_saved` while a change is in doubt. So it waits for the changes that are being saved at that moment. Any change that gets `OK` ends the doubt, even an ADD that adds nothing.
+- Wherever these notes say `not_saved`, it's `maybe_saved` while a change is in doubt. So it waits for the changes that are being saved at that moment. Any later change that gets `OK` ends the doubt, even an ADD that adds nothing.
 - Every value is rounded to six decimal places when a trim is applied, before its range is checked. So a nudge of less than half a millionth has no effect.
 - A trim that leaves the values as they were still raises the version.
 - Adding, removing or renaming a shot doesn't change a version, so two updates in a row may have the same one.

@@ -105,7 +105,7 @@ A refused request changes nothing. But a change that's in doubt isn't shown, and
 - `ERR stale` with a later version than you named: it has landed or never will, and `LOG` shows which.
 - `ERR not_saved`: if the server doesn't show the change now, it never will.
 
-Another `ERR maybe_saved` settles nothing, and nor does any other refusal, or a read that doesn't show the change. But once the server has restarted, or has saved anyone's later change, what it shows is final. A RENAME that's sent again then gets `ERR no_shot` if it landed, so long as nobody has used the old name since. All of this is about a first try that the server had read: it can't know of one that's still on its way.
+Another `ERR maybe_saved` settles nothing, and nor does any other refusal, or a read that doesn't show the change. But once the server has restarted, or has saved anyone's later change, what it shows is final. A RENAME that's sent again then gets `ERR no_shot` if it landed, so long as nobody has used the old name since. All of this is about a first try that the server had begun. It can't know of one that's still on its way, or behind other requests on a lost connection.
 
 A shot, a group and a version always mean the same values. So once a name has left a group, by REMOVE or RENAME, a shot that shows other values can't take it until the group's next trim, and gets `ERR recently_used`. Any trim will do, even `NUDGE GROUP VERSION 0 0 0 0 0 0 0 0 0 0`. A RENAME is checked for `no_shot`, then `taken`, and then that. A build from before RENAME didn't note who left. So in a group that hasn't been trimmed since one wrote it, every name counts as having left, and a balanced shot may have to wait for a trim even to take a fresh name.
 
