@@ -55,6 +55,30 @@ test "an ADD that's refused partway adds nothing" {
   })
 }
 
+test "an ADD at the quota is refused for the first shot that can't join, and a repeat needs no room" {
+  with_server(() => {
+    expect send("dit", "ADD sc12 12A") == "OK 0"
+    expect send("dit", "ADD big {List.filled_by(999, i => "s{i}").join(" ")}") == "OK 0"
+
+    expect send("dit", "ADD big x y 12A") == "ERR full"
+    expect send("dit", "ADD big x 12A y") == "ERR taken 12A sc12"
+    expect send("dit", "GET x") == "ERR no_shot x"
+    expect send("dit", "ADD big x x s0") == "OK 0"
+    expect send("dit", "SHOW big").starts_with("OK 1001\n")
+  })
+}
+
+test "a shot may have a group's name" {
+  with_server(() => {
+    for request in ["ADD sc12 12A", "ADD same same", "RENAME same sc12"] {
+      expect send("dit", request) == "OK 0"
+    }
+
+    expect send("dit", "GET sc12 sc12") == "OK 2\nsc12 same 0 {neutral}\nsc12 same 0 {neutral}"
+    expect send("dit", "SHOW sc12") == "OK 2\nsc12 0 {neutral}\n12A {six("1 1 1 0 0 0 1")}"
+  })
+}
+
 test "when two groups ask for one shot at once, only one gets it" {
   with_server(() => {
     replies = simulate(only: [], () => tasks.map(["a", "b"], name => send(name, "ADD {name} 12A")))
@@ -265,6 +289,31 @@ test "subscribing again sends the update again, and doesn't double the later one
     expect send("monitor", "UNSUBSCRIBE sc12") == "OK"
     expect send("colorist", nudge_red("sc12", 1, "0.5")) == "OK 2"
     expect receive("monitor") == ""
+  })
+}
+
+test "requests that are sent all at once get their replies and updates in order" {
+  with_server(() => {
+    expect send("dit", "ADD sc12 12A") == "OK 0"
+    requests = [
+      "UNSUBSCRIBE sc99",
+      "SUBSCRIBE sc12",
+      nudge_red("sc12", 0, "1"),
+      "UNSUBSCRIBE sc12",
+      nudge_red("sc12", 1, "1"),
+    ]
+    expect send("ann", requests.join("\n")).lines() == [
+      "OK",
+      "OK",
+      "UPDATE sc12 0 1",
+      "12A sc12 0 {neutral}",
+      "OK 1",
+      "UPDATE sc12 1 1",
+      "12A sc12 1 {with_red("2.000000")}",
+      "OK",
+      "OK 2",
+    ]
+    expect receive("ann") == ""
   })
 }
 
@@ -1164,6 +1213,26 @@ test "a trim that's cut off in its last number isn't applied" {
     close("colorist")
     wait(1s)
     expect send("monitor", "GET 12A") == "OK 1\n12A sc12 0 {neutral}"
+  })
+}
+
+test "a request may have extra spaces and tabs, and end in CR LF, but a reply's lines end in LF" {
+  with_server(() => {
+    expect write_bytes("client", "  ADD\tsc12   12A \r\n", 1s).bytes() == "OK 0\n"
+    expect write_bytes("client", "GET 12A\r\n", 1s).bytes() == "OK 1\n12A sc12 0 {neutral}\n"
+  })
+}
+
+test "a line may have 65,130 bytes, not counting its ending, and no more" {
+  with_server(() => {
+    ending = each("\n", "\r\n")
+    expect send("client", "ADD sc12 12A") == "OK 0"
+    expect write_bytes("client", "GET 12A".pad_end(65_130) + ending, 1s).bytes()
+      == "OK 1\n12A sc12 0 {neutral}\n"
+
+    reply = write_bytes("client", "GET 12A".pad_end(65_131) + ending, 1s)
+    expect reply.bytes() == "ERR too_long\n"
+    expect reply.is_closed()
   })
 }
 
