@@ -1,75 +1,58 @@
 #!/usr/bin/env python3
 # Renames a shot until its old names have filled the memory that a full log leaves them. ADD and
 # REMOVE have to go on working then, and the largest day has to fit and be exported.
-from itertools import count
-from xml.etree import ElementTree
-
-from harness import WIDEST, WIDEST_BALANCE, WIDEST_BALANCED, Client, expect, long_name, running_server
+from full_day import (
+    FIRST_GROUP, GROUPS, SHOTS, WIDEST_BALANCE, WIDEST_BALANCED_LOOK, WIDEST_LOOK,
+    add_empty_groups, add_shots, fill_the_log, long_name, send_until_not_saved,
+)
+from harness import Client, expect, exported_shots, running_server
 
 MEMORY = "48M"
-GROUPS = {long_name(f"g{g}"): [long_name(f"s{g}-{s:03}") for s in range(1000)] for g in range(10)}
-BUSY = next(iter(GROUPS))
 
 
-def fill_the_log(client, shot):
-    """Returns the busy group's last version."""
-    expect(client.ask(f"ADD {BUSY} {shot}"), "OK 0")
-    expect(client.ask(f"BALANCE {BUSY} 0 {WIDEST_BALANCE} {shot}"), "OK 1")
-    for version in count(1):
-        reply = client.ask(f"SET {BUSY} {version} {WIDEST}")
-        if reply == "ERR not_saved":
-            return version
-        expect(reply, f"OK {version + 1}")
-        assert version < 100_000, "the memory never filled"
+def rename_until_refused(client, shot, prefix, version):
+    """Renames a shot of the first group again and again, and returns its last name."""
+
+    def name_after(renames):
+        return long_name(f"{prefix}{renames}") if renames else shot
+
+    renames = ((f"RENAME {name_after(n)} {name_after(n + 1)}", f"OK {version}") for n in range(100_000))
+    saved = send_until_not_saved(client, renames)
+    assert saved >= 1_000
+    name = name_after(saved)
+    expect(client.ask(f"RENAME {name} {name}"), f"ERR taken {name} {FIRST_GROUP}")
+    return name
 
 
-def rename_until_refused(client, prefix, version):
-    """Renames the busy group's first shot, and returns how many times."""
-    for done in count():
-        shot, new_name = GROUPS[BUSY][0], long_name(f"{prefix}{done}")
-        reply = client.ask(f"RENAME {shot} {new_name}")
-        if reply == "ERR not_saved":
-            expect(client.ask(f"RENAME {shot} {shot}"), f"ERR taken {shot} {BUSY}")
-            return done
-        expect(reply, f"OK {version}")
-        assert done < 100_000, "the memory never filled"
-        GROUPS[BUSY][0] = new_name
-
-
-def fill_the_quotas(client):
-    for g in range(10_000 - len(GROUPS)):
-        expect(client.ask(f"ADD {long_name(f'empty{g}')} spare"), "OK 0")
-        expect(client.ask("REMOVE spare"), "OK")
-    for group, shots in GROUPS.items():
-        expect(client.ask(f"ADD {group} {' '.join(shots)}")[:3], "OK ")
-
-
-def expect_whole_day(shot, version):
+def expect_whole_day(renamed, version):
     client = Client()
-    expect(client.listing(f"GET {shot}"), [f"{shot} {BUSY} {version} {WIDEST_BALANCED}"])
-    root = ElementTree.fromstring("\n".join(client.listing("EXPORT")))
-    expect([correction.get("id") for correction in root], sorted(sum(GROUPS.values(), [])))
+    expect(client.listing(f"GET {renamed}"), [f"{renamed} {FIRST_GROUP} {version} {WIDEST_BALANCED_LOOK}"])
+    expect([shot for shot, _ in exported_shots(client.listing("EXPORT"))], sorted([renamed] + SHOTS[1:]))
 
 
 with running_server("day", STET_MEMORY=MEMORY):
-    dit = Client()
-    last_version = fill_the_log(dit, GROUPS[BUSY][0])
-    assert rename_until_refused(dit, "early", last_version) >= 1_000
-    fill_the_quotas(dit)
-    assert rename_until_refused(dit, "late", last_version) >= 1_000
-    last_name, gone = GROUPS[BUSY][:2]
-    expect_whole_day(last_name, last_version)
+    dit, renamed = Client(), SHOTS[0]
+    expect(dit.ask(f"ADD {FIRST_GROUP} {renamed}"), "OK 0")
+    expect(dit.ask(f"BALANCE {FIRST_GROUP} 0 {WIDEST_BALANCE} {renamed}"), "OK 1")
+    version = fill_the_log({FIRST_GROUP: 1})[FIRST_GROUP]
+    renamed = rename_until_refused(dit, renamed, "early", version)
+
+    add_empty_groups(dit)
+    add_shots(dit, GROUPS | {FIRST_GROUP: [renamed] + GROUPS[FIRST_GROUP][1:]}, {FIRST_GROUP: version})
+    renamed = rename_until_refused(dit, renamed, "late", version)
+    expect_whole_day(renamed, version)
 
 with running_server("day", STET_MEMORY=MEMORY):
-    expect_whole_day(last_name, last_version)
+    expect_whole_day(renamed, version)
 
 # This REMOVE has no memory to note its name. So later, any name has to wait for a trim.
+removed = SHOTS[1]
 with running_server("day", STET_MEMORY="36M"):
-    expect(Client().ask(f"REMOVE {gone}"), "OK")
+    expect(Client().ask(f"REMOVE {removed}"), "OK")
 
 with running_server("day"):
     dit = Client()
-    for name in [gone, "unused"]:
-        expect(dit.ask(f"RENAME {last_name} {name}"), f"ERR recently_used {name} {BUSY}")
-    expect(dit.ask(f"SET {BUSY} {last_version} {WIDEST}"), f"OK {last_version + 1}")
-    expect(dit.ask(f"RENAME {last_name} {gone}"), f"OK {last_version + 1}")
+    for name in [removed, "unused"]:
+        expect(dit.ask(f"RENAME {renamed} {name}"), f"ERR recently_used {name} {FIRST_GROUP}")
+    expect(dit.ask(f"SET {FIRST_GROUP} {version} {WIDEST_LOOK}"), f"OK {version + 1}")
+    expect(dit.ask(f"RENAME {renamed} {removed}"), f"OK {version + 1}")

@@ -1,15 +1,13 @@
-# What the Python scripts share. The test runner sets PROGRAM and PORT.
+# Runs the built server, and talks to it. The test runner sets PROGRAM and PORT.
 import os
 import signal
 import socket
 import subprocess
-from concurrent.futures import ThreadPoolExecutor
 from contextlib import contextmanager
+from decimal import Decimal
+from xml.etree import ElementTree
 
 PORT = int(os.environ["PORT"])
-WIDEST = " ".join(["1000000.000000"] * 3 + ["-1000000.000000"] * 3 + ["1000000.000000"] * 3 + ["4.000000"])
-WIDEST_BALANCE = " ".join(["10.000000"] * 3 + ["-1.000000"] * 3 + ["4.000000"])
-WIDEST_BALANCED = " ".join(["10000000.000000"] * 3 + ["-2000000.000000"] * 3 + ["1000000.000000"] * 3 + ["4.000000"])
 
 
 def launch(folder, **settings):
@@ -57,26 +55,18 @@ def expect(actual, expected):
     assert actual == expected, f"got {str(actual)[:300]}, and not {str(expected)[:300]}"
 
 
-def long_name(name):
-    return name.ljust(64, "_")
+def values(numbers):
+    """Writes each of these numbers with six decimals, as a reply does."""
+    return " ".join(f"{Decimal(number):.6f}" for number in numbers.split())
 
 
-def fill_the_day():
-    """Adds 10,000 shots, and trims until the log has used its share of the memory."""
-    groups = {long_name(f"g{g}"): [long_name(f"s{g}-{s:03}") for s in range(1000)] for g in range(10)}
-
-    def fill(group):
-        client = Client()
-        expect(client.ask(f"ADD {group} {' '.join(groups[group])}"), "OK 0")
-        for version in range(100_000):
-            reply = client.ask(f"SET {group} {version} {WIDEST}")
-            if reply == "ERR not_saved":
-                return
-            expect(reply, f"OK {version + 1}")
-        assert False, "the memory never filled"
-
-    with ThreadPoolExecutor(len(groups)) as pool:
-        list(pool.map(fill, groups))
+def exported_shots(lines):
+    """Returns the name and the values of each shot in these lines of an export, in order."""
+    tags = ["Slope", "Offset", "Power", "Saturation"]
+    return [
+        (correction.get("id"), " ".join(correction.findtext(f".//{{*}}{tag}") for tag in tags))
+        for correction in ElementTree.fromstring("\n".join(lines))
+    ]
 
 
 def expect_refused_as_busy(request):

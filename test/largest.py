@@ -3,11 +3,9 @@
 # sockets.
 import socket
 from concurrent.futures import ThreadPoolExecutor
-from xml.etree import ElementTree
 
-from harness import WIDEST, Client, expect, long_name, running_server
-
-NEUTRAL = " ".join(["1.000000"] * 3 + ["0.000000"] * 3 + ["1.000000"] * 4)
+from full_day import GROUPS, SHOTS, WIDEST_LOOK, expect_group_shows, long_name
+from harness import Client, expect, exported_shots, running_server, values
 
 
 def race_colorists_against_monitors(trims_each=600):
@@ -19,7 +17,8 @@ def race_colorists_against_monitors(trims_each=600):
 
     def checked_version(lines):
         version = int(lines[0].split()[2])
-        expect(lines, [f"{shot} race {version} {version + 1}{NEUTRAL[1:]}" for shot in shots])
+        look = values(f"{version + 1} 1 1 0 0 0 1 1 1 1")
+        expect(lines, [f"{shot} race {version} {look}" for shot in shots])
         return version
 
     def colorist():
@@ -65,31 +64,24 @@ def race_colorists_against_monitors(trims_each=600):
 
 def fill_with_shots():
     client = Client()
-    groups = {
-        long_name(f"g{g}"): [long_name(f"s{g}-{s:03}") for s in range(1000)] for g in range(10)
-    }
-    for group, shots in groups.items():
+    for group, shots in GROUPS.items():
         expect(client.ask(f"ADD {group} {' '.join(shots)}"), "OK 0")
         expect(client.ask(f"ADD {group} extra"), "ERR full")
-        expect(client.ask(f"SET {group} 0 {WIDEST}"), "OK 1")
-        lines = [f"{shot} {group} 1 {WIDEST}" for shot in shots]
-        expect(client.listing(f"GET {' '.join(shots)}"), lines)
-        expect(client.ask(f"SUBSCRIBE {group}"), "OK")
-        expect(client.lines_after(client.line()), lines)
+        expect(client.ask(f"SET {group} 0 {WIDEST_LOOK}"), "OK 1")
+        expect_group_shows(client, group, 1, WIDEST_LOOK)
     expect(client.ask("ADD race extra"), "ERR full")
     expect(client.ask("GET" + " a" * 1001), "ERR args")
-    return [shot for shots in groups.values() for shot in shots]
 
 
-def rename_a_full_group(shots):
+def rename_a_full_group():
     """Renames the last 1,000 of a full day's shots, and returns the day's names."""
     client, group = Client(), long_name("g9")
     new_names = [long_name(f"t{s:03}") for s in range(1000)]
-    for shot, new_name in zip(shots[-1000:], reversed(new_names)):
+    for shot, new_name in zip(GROUPS[group], reversed(new_names)):
         expect(client.ask(f"RENAME {shot} {new_name}"), "OK 1")
     expect(client.ask(f"SUBSCRIBE {group}"), "OK")
-    expect(client.lines_after(client.line()), [f"{shot} {group} 1 {WIDEST}" for shot in new_names])
-    return shots[:-1000] + new_names
+    expect(client.lines_after(client.line()), [f"{shot} {group} 1 {WIDEST_LOOK}" for shot in new_names])
+    return SHOTS[:-1000] + new_names
 
 
 def export_at_once(shots):
@@ -97,11 +89,7 @@ def export_at_once(shots):
         client = Client()
         client.socket.sendall(b"EXPORT\n")
         client.socket.shutdown(socket.SHUT_WR)  # as a pipe into netcat may
-        root = ElementTree.fromstring("\n".join(client.lines_after(client.line())))
-        expect([correction.get("id") for correction in root], shots)
-        for correction in root:
-            tags = ["Slope", "Offset", "Power", "Saturation"]
-            expect(" ".join(correction.findtext(f".//{{*}}{tag}") for tag in tags), WIDEST)
+        expect(exported_shots(client.lines_after(client.line())), [(shot, WIDEST_LOOK) for shot in shots])
 
     with ThreadPoolExecutor(4) as pool:
         list(pool.map(export, range(4)))
@@ -117,12 +105,13 @@ def subscribe_to_the_most_groups(spare_shot):
         expect(monitor.ask(f"SUBSCRIBE empty{group}"), "OK")
         expect(monitor.line(), f"UPDATE empty{group} 0 0")
     expect(monitor.ask("SUBSCRIBE empty256"), "ERR full")
-    expect(dit.ask(f"SET empty255 0 {NEUTRAL}"), "OK 1")
+    expect(dit.ask("SET empty255 0 1 1 1 0 0 0 1 1 1 1"), "OK 1")
     expect(monitor.line(), "UPDATE empty255 1 0")
 
 
 with running_server("day"):
     race_colorists_against_monitors()
-    all_shots = rename_a_full_group(fill_with_shots())
+    fill_with_shots()
+    all_shots = rename_a_full_group()
     export_at_once(all_shots)
     subscribe_to_the_most_groups(all_shots[0])
