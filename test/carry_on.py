@@ -4,9 +4,7 @@ import os
 import shutil
 from signal import SIGKILL, SIGTERM
 
-from harness import Client, expect, launch, running_server
-
-REST = "1.000000 1.000000 0.000000 0.000000 0.000000 1.000000 1.000000 1.000000 1.000000"
+from harness import Client, expect, launch, running_server, values
 
 
 def expect_no_start(folder, exit_code):
@@ -19,7 +17,8 @@ def expect_no_start(folder, exit_code):
 
 
 def expect_version(version):
-    expect(Client().listing("GET 12A"), [f"12A sc12 {version} {version + 1}.000000 {REST}"])
+    look = values(f"{version + 1} 1 1 0 0 0 1 1 1 1")
+    expect(Client().listing("GET 12A"), [f"12A sc12 {version} {look}"])
 
 
 with running_server("day-01"):

@@ -5,20 +5,17 @@
 #   BALANCE sc12 1 3 1 1 0 0 0 1 12C
 #   REMOVE 12C
 #   REMOVE 12D
-import tarfile
-from pathlib import Path
+from harness import Client, expect, running_server, unpack_day, values
 
-from harness import Client, expect, running_server
-
-REST = "1.000000 1.000000 0.000000 0.000000 0.000000 1.000000 1.000000 1.000000 1.000000"
+NEUTRAL_LOOK = values("1 1 1 0 0 0 1 1 1 1")
+DOUBLED_RED = values("2 1 1 0 0 0 1 1 1 1")
 
 
 def expect_wait(client, shot, name):
     expect(client.ask(f"RENAME {shot} {name}"), f"ERR recently_used {name} sc12")
 
 
-with tarfile.open(Path(__file__).parent / "day_before_renames.tar.gz") as archive:
-    archive.extractall()
+unpack_day("day_before_renames.tar.gz")
 
 # That build didn't note who left. 12D left no trace at all, so it can't be told from a fresh name.
 with running_server("day"):
@@ -30,11 +27,11 @@ with running_server("day"):
 
 with running_server("day"):
     client = Client()
-    expect(client.listing("GET A001 12B"), [f"A001 sc12 2 1.000000 {REST}", f"12B sc12 2 2.000000 {REST}"])
+    expect(client.listing("GET A001 12B"), [f"A001 sc12 2 {NEUTRAL_LOOK}", f"12B sc12 2 {DOUBLED_RED}"])
     for name in ["12D", "12C", "12A"]:
         expect_wait(client, "12B", name)
 
     expect(client.ask("NUDGE sc12 2 0 0 0 0 0 0 0 0 0 0"), "OK 3")
     for shot, name in [("12B", "12D"), ("12D", "12C"), ("12C", "B002")]:
         expect(client.ask(f"RENAME {shot} {name}"), "OK 3")
-        expect(client.listing(f"GET {name}"), [f"{name} sc12 3 2.000000 {REST}"])
+        expect(client.listing(f"GET {name}"), [f"{name} sc12 3 {DOUBLED_RED}"])

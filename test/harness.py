@@ -3,11 +3,14 @@ import os
 import signal
 import socket
 import subprocess
+import tarfile
 from contextlib import contextmanager
 from decimal import Decimal
+from pathlib import Path
 from xml.etree import ElementTree
 
 PORT = int(os.environ["PORT"])
+TEST_FOLDER = Path(__file__).parent
 
 
 def launch(folder, **settings):
@@ -24,6 +27,12 @@ def running_server(folder, ended_by=signal.SIGTERM, **settings):
     finally:
         server.send_signal(ended_by)
     expect(server.wait(30), 0 if ended_by == signal.SIGTERM else -ended_by)
+
+
+def unpack_day(archive_name):
+    """Makes the folder "day" from one that an earlier build wrote."""
+    with tarfile.open(TEST_FOLDER / archive_name) as archive:
+        archive.extractall()
 
 
 class Client:

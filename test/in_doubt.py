@@ -9,10 +9,9 @@ from contextlib import contextmanager
 from pathlib import Path
 from signal import SIGKILL
 
-from harness import Client, expect, running_server
+from harness import Client, expect, running_server, values
 
 RED = "NUDGE sc12 0 0.5 0 0 0 0 0 0 0 0 0"
-REST = "1.000000 1.000000 0.000000 0.000000 0.000000 1.000000 1.000000 1.000000 1.000000"
 
 
 def skip(reason):
@@ -42,13 +41,13 @@ with running_server("day", ended_by=SIGKILL) as server:
     with failed_disk(server):
         for client in [colorist, colorist, Client()]:
             expect(client.ask(RED), "ERR maybe_saved")
-        expect(colorist.listing("GET 12A"), [f"12A sc12 0 1.000000 {REST}"])
+        expect(colorist.listing("GET 12A"), [f"12A sc12 0 {values('1 1 1 0 0 0 1 1 1 1')}"])
 
 with running_server("day"):
     colorist = Client()
     assert colorist.ask(RED) in ["OK 1", "ERR stale 1"]
     expect(len(colorist.listing("LOG sc12 0")), 1)
-    expect(colorist.listing("GET 12A"), [f"12A sc12 1 1.500000 {REST}"])
+    expect(colorist.listing("GET 12A"), [f"12A sc12 1 {values('1.5 1 1 0 0 0 1 1 1 1')}"])
 
 # A full memory refuses a trim before it reaches the disk, which says nothing of an earlier change.
 # This is too little memory for any trim, and enough for an ADD.

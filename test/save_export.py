@@ -5,9 +5,9 @@ import socket
 import subprocess
 from pathlib import Path
 
-from harness import PORT, Client, expect, running_server
+from harness import PORT, TEST_FOLDER, Client, expect, running_server
 
-README = Path(__file__).parent.parent / "README.md"
+README = TEST_FOLDER.parent / "README.md"
 COMMANDS = README.read_text().split("To save the day's looks, in bash:")[1].split("\n\n")[1]
 SAVED = Path("day-01.ccc")
 EARLIER = "the export from lunchtime\n"
