@@ -4,16 +4,7 @@ import os
 import shutil
 from signal import SIGKILL, SIGTERM
 
-from harness import Client, expect, launch, running_server, values
-
-
-def expect_no_start(folder, exit_code):
-    with launch(folder, DATA_THERE="1") as server:
-        try:
-            expect(server.stdout.readline(), b"")  # It prints a line if it listens.
-            expect(server.wait(30), exit_code)
-        finally:
-            server.kill()
+from harness import Client, expect, expect_no_start, running_server, values
 
 
 def expect_version(version):
@@ -24,14 +15,14 @@ def expect_version(version):
 with running_server("day-01"):
     expect(Client().ask("ADD sc12 12A"), "OK 0")
 
-expect_no_start("dya-01", 2)
+expect_no_start("dya-01", 2, DATA_THERE="1")
 assert not os.path.exists("dya-01")
 os.mkdir("unmounted")
-expect_no_start("unmounted", 2)
+expect_no_start("unmounted", 2, DATA_THERE="1")
 
 with running_server("day-01", DATA_THERE="1"):
     expect_version(0)
-    expect_no_start("day-01", 3)
+    expect_no_start("day-01", 3, DATA_THERE="1")
 
 # A whole copy of a stopped day has every confirmed trim, however it was stopped.
 folder = "day-01"

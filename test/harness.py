@@ -13,8 +13,12 @@ PORT = int(os.environ["PORT"])
 TEST_FOLDER = Path(__file__).parent
 
 
-def launch(folder, **settings):
-    command = [os.environ["PROGRAM"], "--listen", f"127.0.0.1:{PORT}", "--data", folder]
+def launch(folder, listen=f"127.0.0.1:{PORT}", **settings):
+    """Starts the server, and leaves out an option that's None."""
+    command = [os.environ["PROGRAM"]]
+    for option, value in [("--listen", listen), ("--data", folder)]:
+        if value is not None:
+            command += [option, value]
     return subprocess.Popen(command, stdout=subprocess.PIPE, env=os.environ | settings)
 
 
@@ -27,6 +31,15 @@ def running_server(folder, ended_by=signal.SIGTERM, **settings):
     finally:
         server.send_signal(ended_by)
     expect(server.wait(30), 0 if ended_by == signal.SIGTERM else -ended_by)
+
+
+def expect_no_start(folder, exit_code, **settings):
+    with launch(folder, **settings) as server:
+        try:
+            expect(server.stdout.readline(), b"")  # It prints a line if it listens.
+            expect(server.wait(30), exit_code)
+        finally:
+            server.kill()
 
 
 def unpack_day(archive_name):
