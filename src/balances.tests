@@ -1,7 +1,7 @@
-import ./looks { Trim }
+import ./looks { LookTrim }
 
 fn look_of(numbers: [F64; 10]) -> Look {
-  Look.neutral().trimmed(Trim { kind: :set, values: Cdl.from_numbers(numbers) })
+  Look.neutral().trimmed(LookTrim { kind: :set, values: Cdl.from_numbers(numbers) })
     else panic("the look is in range")
 }
 

@@ -1,7 +1,7 @@
 // One group's look and version. They're kept once for the group, and not once for each shot, so
 // there's no moment at which only some of its shots have been updated.
 import server/store
-import ./looks { Look, Trim }
+import ./looks { Look, LookTrim }
 import ./rejection { Rejection }
 
 pub type Version = Int where it >= 0
@@ -33,7 +33,7 @@ pub fn Group.note_shot_change(edit self) { @shot_changes += 1 }
 pub fn Group.lose_track_of_departures(edit self) { @departures = :some_unnoted }
 
 // `seen` is the version that the colorist was looking at.
-pub fn Group.apply(edit self, seen: Version, trim: Trim) {
+pub fn Group.trim_look(edit self, seen: Version, trim: LookTrim) {
   // **Versions.** An accepted trim is applied once, and raises the version by exactly one.
   claim if succeeds {
     @version == old @version + 1 and identical(some(@look), (old @look).trimmed(trim))

@@ -18,8 +18,9 @@ Channel is vector
 pub data Cdl { red: Channel, green: Channel, blue: Channel, saturation: F64 }
 Cdl is vector
 
-pub type TrimKind = set | nudge
-pub data Trim { kind: TrimKind, values: Cdl }
+// A trim to a group's own look. The other kind of trim is a BALANCE.
+pub type LookTrimKind = set | nudge
+pub data LookTrim { kind: LookTrimKind, values: Cdl }
 
 // **Bounds.** No slope or power is below zero, the saturation is in its range, and nothing is NaN.
 // `must not panic` has this proved of every Look that's made, and it's tested of each that's
@@ -50,7 +51,7 @@ pub fn Look.neutral() -> Look {
 
 // Returns none if the values would be out of range. A nudge is clamped to the spec's bounds first,
 // so only max_magnitude can refuse one.
-pub fn Look.trimmed(self, trim: Trim) -> Look? {
+pub fn Look.trimmed(self, trim: LookTrim) -> Look? {
   // **New values.** A SET leaves each of its numbers, rounded, and nothing of the old look.
   claim if trim.kind is :set and result is some(look) {
     is_set(trim.values.red, look.values.red)

@@ -1,9 +1,9 @@
-fn trim(kind: TrimKind, numbers: [F64; 10]) -> Trim {
-  Trim { kind, values: Cdl.from_numbers(numbers) }
+fn trim(kind: LookTrimKind, numbers: [F64; 10]) -> LookTrim {
+  LookTrim { kind, values: Cdl.from_numbers(numbers) }
 }
 
 // Returns the text of the neutral look after these trims, or none if one is refused.
-fn after(trims: [Trim]) -> Text? {
+fn after(trims: [LookTrim]) -> Text? {
   var look = Look.neutral()
   for each_trim in trims { look = try look.trimmed(each_trim) }
   look.text()

@@ -291,9 +291,9 @@ fn run(edit saved: State, line: Str) -> Text {
 fn run_on_draft(edit draft: State, request: Request) -> Text {
   match request {
     :add(group, shots) => "OK {draft.add_shots(group, shots)}\n"
-    :trim(group, seen, trim) => "OK {draft.trim(group, seen, trim, Moment.epoch())}\n"
+    :trim_look(group, seen, trim) => "OK {draft.trim_look(group, seen, trim, Moment.epoch())}\n"
     :balance(group, seen, numbers, shots) =>
-      "OK {draft.balance(group, seen, numbers, shots, Moment.epoch())}\n"
+      "OK {draft.balance_shots(group, seen, numbers, shots, Moment.epoch())}\n"
     :rename(shot, new_name) => "OK {draft.rename_shot(shot, new_name)}\n"
     :get(shots) => replies.looks(draft, shots)
     :show(group) => replies.show(draft, group)

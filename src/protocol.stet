@@ -1,7 +1,7 @@
 // Parses a line into a request. README.md lists the commands.
 import ./balances { BalanceNumbers }
 import ./groups { Version }
-import ./looks { Cdl, Trim, TrimKind }
+import ./looks { Cdl, LookTrim, LookTrimKind }
 import ./names { Name, max_name_size }
 import ./rejection { Rejection }
 import ./state { max_shots_per_group }
@@ -18,7 +18,7 @@ pub type Request =
   | rename(shot: Name, new_name: Name)
   | get(shots: List<Name>)
   | show(group: Name)
-  | trim(group: Name, seen: Version, trim: Trim)
+  | trim_look(group: Name, seen: Version, trim: LookTrim)
   | balance(group: Name, seen: Version, numbers: BalanceNumbers, shots: List<Name>)
   | subscribe(group: Name)
   | unsubscribe(group: Name)
@@ -27,7 +27,7 @@ pub type Request =
 
 pub fn Request.is_write(self) -> Bool {
   match self {
-    :add(_, _) | :remove(_) | :rename(_, _) | :trim(_, _, _) | :balance(_, _, _, _) => true
+    :add(_, _) | :remove(_) | :rename(_, _) | :trim_look(_, _, _) | :balance(_, _, _, _) => true
     :get(_) | :show(_) | :subscribe(_) | :unsubscribe(_) | :log(_, _) | :export => false
   }
 }
@@ -40,8 +40,8 @@ pub fn parse(line: [u8]) -> Request {
     ["RENAME", shot, new_name] => :rename(parse_name(shot), parse_name(new_name))
     ["GET", _, ..] => :get(parse_shots(words[1..]))
     ["SHOW", group] => :show(parse_name(group))
-    ["SET", group, seen, ..] => parse_trim(:set, group, seen, words[3..])
-    ["NUDGE", group, seen, ..] => parse_trim(:nudge, group, seen, words[3..])
+    ["SET", group, seen, ..] => parse_look_trim(:set, group, seen, words[3..])
+    ["NUDGE", group, seen, ..] => parse_look_trim(:nudge, group, seen, words[3..])
     ["BALANCE", group, seen, ..] => parse_balance(group, seen, words[3..])
     ["SUBSCRIBE", group] => :subscribe(parse_name(group))
     ["UNSUBSCRIBE", group] => :unsubscribe(parse_name(group))
@@ -70,11 +70,12 @@ fn parse_version(word: Str) -> Version {
 
 fn parse_number(word: Str) -> F64 { word.to_float() else fail Rejection.bad_number }
 
-fn parse_trim(kind: TrimKind, group: Str, seen: Str, words: [Str]) -> Request {
+fn parse_look_trim(kind: LookTrimKind, group: Str, seen: Str, words: [Str]) -> Request {
   var numbers = [0.0; 10]
   if words.size != numbers.size { fail Rejection.args }
   for at, word in words { numbers[at] = parse_number(word) }
-  :trim(parse_name(group), parse_version(seen), Trim { kind, values: Cdl.from_numbers(numbers) })
+  trim = LookTrim { kind, values: Cdl.from_numbers(numbers) }
+  :trim_look(parse_name(group), parse_version(seen), trim)
 }
 
 fn parse_balance(group: Str, seen: Str, words: [Str]) -> Request {

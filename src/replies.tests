@@ -5,7 +5,7 @@ import system { FakeDisk }
 import tasks
 import server/rules
 import server/saved_state
-import ./looks { Cdl, Trim }
+import ./looks { Cdl, LookTrim }
 import ./state { database }
 
 with Fs, Disk, FileInfo, FileControl = FakeDisk.new()
@@ -15,7 +15,7 @@ const first_shots: List<Name> = ["a1", "b1", "a2", "b2"]
 
 // Nudges the red slope by one, from the latest version, and returns whether that was confirmed.
 fn nudge(group: Name) -> Bool {
-  trim = Trim {
+  trim = LookTrim {
     kind: :nudge,
     values: Cdl.from_numbers([1.0, 0.0, 0.0, 0.0, 0.0, 0.0, 0.0, 0.0, 0.0, 0.0]),
   }
@@ -23,7 +23,7 @@ fn nudge(group: Name) -> Bool {
   seen = database.state().group(group).version
   _ = database.change(
     rules.no_caller(),
-    (state, tx) => state.trim(group, seen, trim, tx.now),
+    (state, tx) => state.trim_look(group, seen, trim, tx.now),
   ) catch _ {
     return false
   }
@@ -117,7 +117,7 @@ fn nudge_or_balance() -> Bool {
   numbers = [F64(seen + 1), 1.0, 1.0, 0.0, 0.0, 0.0, 1.0]
   _ = database.change(
     rules.no_caller(),
-    (state, tx) => state.balance("a", seen, numbers, ["a1", "a2"], tx.now),
+    (state, tx) => state.balance_shots("a", seen, numbers, ["a1", "a2"], tx.now),
   ) catch _ {
     return false
   }
@@ -197,7 +197,13 @@ test "at no step does a shot have two names or none, or lose its balance" {
     add("a", ["a1", "a2"])
     _ = database.change(
       rules.no_caller(),
-      (state, tx) => state.balance("a", 0, [2.0, 1.0, 1.0, 0.0, 0.0, 0.0, 1.0], ["a2"], tx.now),
+      (state, tx) => state.balance_shots(
+        "a",
+        0,
+        [2.0, 1.0, 1.0, 0.0, 0.0, 0.0, 1.0],
+        ["a2"],
+        tx.now,
+      ),
     )
 
     renames: List<(Name, Name)> = [("a2", "a3"), ("a2", "a4"), ("a3", "a2")]

@@ -6,7 +6,7 @@ import server/saved_state
 import server/store
 import ./balances { Balance, BalanceNumbers }
 import ./groups { Group, Version }
-import ./looks { Cdl, Look, Trim }
+import ./looks { Cdl, Look, LookTrim }
 import ./names { Name }
 import ./rejection { Rejection }
 

@@ -1,12 +1,12 @@
 // Helpers for the tests of this module's parts, and for the model.
-import ./looks { Cdl, TrimKind }
+import ./looks { Cdl, LookTrimKind }
 
-fn trim_of(kind: TrimKind, value: F64) -> Trim {
-  Trim { kind, values: Cdl.from_numbers([value; 10]) }
+fn trim_of(kind: LookTrimKind, value: F64) -> LookTrim {
+  LookTrim { kind, values: Cdl.from_numbers([value; 10]) }
 }
 
 fn nudge(edit state: State, seen: Version) {
-  _ = state.trim("a", seen, trim_of(:nudge, 0.5), Moment.epoch())
+  _ = state.trim_look("a", seen, trim_of(:nudge, 0.5), Moment.epoch())
 }
 
 // Leaves just what a build from before RENAME would have saved.

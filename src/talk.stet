@@ -96,15 +96,15 @@ fn respond(
         save_growth(memory_kept_from_old_names(), (state, _) => state.rename_shot(shot, new_name))
       "OK {version}\n"
     }
-    :trim(group, seen, trim) => {
+    :trim_look(group, seen, trim) => {
       version =
-        save_growth(memory_kept_from_log, (state, now) => state.trim(group, seen, trim, now))
+        save_growth(memory_kept_from_log, (state, now) => state.trim_look(group, seen, trim, now))
       "OK {version}\n"
     }
     :balance(group, seen, numbers, shots) => {
       version = save_growth(
         memory_kept_from_log,
-        (state, now) => state.balance(group, seen, numbers, shots, now),
+        (state, now) => state.balance_shots(group, seen, numbers, shots, now),
       )
       "OK {version}\n"
     }

@@ -4,7 +4,7 @@
 fn rule_broken_by(make_edit: fn(edit State) fails Rejection) -> Text? {
   var before = State {}
   _ = before.add_shots("a", ["a1"])
-  _ = before.trim("a", 0, trim_of(:set, 2.0), Moment.epoch())
+  _ = before.trim_look("a", 0, trim_of(:set, 2.0), Moment.epoch())
 
   var after = copy before, tx = saved_state.fake_tx("", Moment.epoch())
   make_edit(edit after)
@@ -25,7 +25,7 @@ test "a version can't skip, go back or be reused" {
   expect rule_broken_by(state => state.groups.remove("a")) == rule
   expect rule_broken_by(state => {
     var other = Group.new()
-    other.apply(0, trim_of(:set, 3.0))
+    other.trim_look(0, trim_of(:set, 3.0))
     state.groups.put("a", other)
   }) == rule
 }
@@ -39,7 +39,9 @@ test "a trim can't be left out of the log, or taken out of it" {
   expect not is_allowed(state => state.session_log.remove(("a", 1)))
 }
 
-fn balance(edit state: State) { _ = state.balance("a", 1, [0.5; 7], ["a1"], Moment.epoch()) }
+fn balance(edit state: State) {
+  _ = state.balance_shots("a", 1, [0.5; 7], ["a1"], Moment.epoch())
+}
 
 test "a balance can't change without a version of its own, or for another group's shot" {
   expect is_allowed(state => balance(edit state))
@@ -101,7 +103,7 @@ test "a shot can't leave a group without being remembered" {
 test "a revision can't go back, even if the look and the version stay" {
   expect rule_broken_by(state => {
     var other = Group.new()
-    other.apply(0, trim_of(:set, 2.0))
+    other.trim_look(0, trim_of(:set, 2.0))
     state.groups.put("a", other)
   }) == "each edit of a group raises its revision"
 }

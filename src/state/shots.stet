@@ -22,7 +22,7 @@ pub fn State.add_shots(edit self, group: Name, shots: [Name]) -> Version {
   claim if succeeds {
     @groups.row(group) is some(now)
       and now.version == result
-      and has_same_look(now, (old @groups).row(group) else Group.new())
+      and has_same_look_and_version(now, (old @groups).row(group) else Group.new())
   }
 
   // An ADD that fits the quotas is accepted, unless one of its shots is in another group.
@@ -34,7 +34,7 @@ pub fn State.add_shots(edit self, group: Name, shots: [Name]) -> Version {
   var row = @groups.get(group) else Group.new()
   for done, name in shots {
     invariant if (old self).has_room(group, shots.size) { @has_room(group, shots.size - done) }
-    invariant has_same_look(row, @groups.row(group) else Group.new())
+    invariant has_same_look_and_version(row, @groups.row(group) else Group.new())
     invariant every other: Name {
       @shots.row(other) == (old @shots).row(other)
         or ((old @shots).row(other) is none
@@ -68,15 +68,10 @@ pub fn State.add_shots(edit self, group: Name, shots: [Name]) -> Version {
 pub fn State.remove_shot(edit self, name: Name, has_memory: Bool = true) {
   // Any shot can be removed. No other goes with it, and no look, balance or version moves.
   claim identical(@balances, old @balances)
+  claim keeps_looks_and_versions(old self, self)
   claim succeeds == ((old @shots).row(name) is not none)
   claim if succeeds {
     @shots.row(name) is none and @shots.differs_only_at(old @shots, name)
-  }
-
-  claim every group: Name {
-    if (old @groups).row(group) is some(was) {
-      @groups.row(group) is some(now) and has_same_look(now, was)
-    }
   }
 
   shot = @shots.get(name) else fail Rejection.no_shot(name)
@@ -126,11 +121,7 @@ pub fn State.rename_shot(edit self, name: Name, new_name: Name) -> Version {
 
   // It isn't a trim.
   claim identical(@session_log, old @session_log)
-  claim every group: Name {
-    if (old @groups).row(group) is some(was) {
-      @groups.row(group) is some(now) and has_same_look(now, was)
-    }
-  }
+  claim keeps_looks_and_versions(old self, self)
 
   // It's accepted whatever the quotas, unless the new name is in use or may have had other values.
   claim if fails { identical(self, old self) }
@@ -165,6 +156,15 @@ spec fn State.has_room(self, group: Name, new_shots: Int) -> Bool {
     and @shots.rows_with(it => it.group, group).size() + new_shots <= 1_000
 }
 
-spec fn has_same_look(a: Group, b: Group) -> Bool {
+spec fn has_same_look_and_version(a: Group, b: Group) -> Bool {
   a.version == b.version and identical(a.look, b.look)
+}
+
+// Whether every group is still there, with the look and the version that it had.
+spec fn keeps_looks_and_versions(before: State, after: State) -> Bool {
+  every group: Name {
+    if before.groups.row(group) is some(was) {
+      after.groups.row(group) is some(now) and has_same_look_and_version(now, was)
+    }
+  }
 }

@@ -1,8 +1,14 @@
-// The commands that raise a group's version: SET, NUDGE and BALANCE.
+// The trims, which are the commands that raise a group's version: SET, NUDGE and BALANCE.
 part of state
 
-// Returns the group's new version.
-pub fn State.trim(edit self, name: Name, seen: Version, trim: Trim, now: Moment) -> Version {
+// Applies a SET or a NUDGE to the group's own look, and returns the group's new version.
+pub fn State.trim_look(
+  edit self,
+  name: Name,
+  seen: Version,
+  trim: LookTrim,
+  now: Moment,
+) -> Version {
   // Nobody overwrites a look that they haven't seen, in this group or in any other.
   claim if succeeds { (old @groups).row(name)?.version == seen }
   claim if succeeds { result == seen + 1 and @groups.row(name)?.version == result }
@@ -22,7 +28,7 @@ pub fn State.trim(edit self, name: Name, seen: Version, trim: Trim, now: Moment)
   }
 
   var group = @group(name)
-  group.apply(seen, trim)
+  group.trim_look(seen, trim)
   @groups.put(name, group)
   @session_log.insert((name, group.version), LogEntry {
     at: now,
@@ -37,7 +43,7 @@ pub fn State.trim(edit self, name: Name, seen: Version, trim: Trim, now: Moment)
 }
 
 // Gives some of a group's shots a balance, and returns the group's new version.
-pub fn State.balance(
+pub fn State.balance_shots(
   edit self,
   name: Name,
   seen: Version,
