@@ -6,23 +6,25 @@ import ./rejection { Rejection }
 
 pub type Version = Int where it >= 0
 
-// How much is known of the shots that have left a group at its current version.
-pub type Departures =
-  | all_noted     // Each is in State's `departures`.
-  | some_unnoted  // One left when there was no memory to note it.
-  | before_notes  // The version is from a build that noted none.
+// Whether a group has noted every shot that left it at its current version. state/departures.stet
+// says why that matters. The last two cases mean the same, and both stay because both are in saved
+// folders: to drop one would take a migration, which no earlier build could go back over.
+pub type Tracking =
+  | all_noted
+  | some_unnoted  // A shot left when there was no memory to note it.
+  | before_notes  // A build from before RENAME wrote the group, and those noted none.
 
 pub type Group {
   pub readonly look: Look,
   pub readonly version: Version,
   shot_changes: Int,
-  pub readonly departures: Departures = :before_notes,
+  pub readonly tracking: Tracking = :before_notes,  // The default is for rows from those builds.
 }
 
-pub Group is store.Row
+pub Group is store.Row { tracking as "departures" }
 
 pub fn Group.new() -> Group {
-  Group { look: Look.neutral(), version: 0, shot_changes: 0, departures: :all_noted }
+  Group { look: Look.neutral(), version: 0, shot_changes: 0, tracking: :all_noted }
 }
 
 // This rises whenever subscribers need an update, which is for a trim or a change to the shots.
@@ -30,7 +32,9 @@ pub fn Group.revision(self) -> Int { @version + @shot_changes }
 
 pub fn Group.note_shot_change(edit self) { @shot_changes += 1 }
 
-pub fn Group.lose_track_of_departures(edit self) { @departures = :some_unnoted }
+pub fn Group.lose_track_of_departures(edit self) { @tracking = :some_unnoted }
+
+pub fn Group.has_lost_track_of_departures(self) -> Bool { @tracking is not :all_noted }
 
 // `seen` is the version that the colorist was looking at.
 pub fn Group.trim_look(edit self, seen: Version, trim: LookTrim) {
@@ -57,7 +61,7 @@ pub fn Group.note_balance(edit self, seen: Version) {
 
 fn Group.raise_version(edit self) {
   @version += 1
-  @departures = :all_noted  // No shot has left at the new version.
+  @tracking = :all_noted  // No shot has left at the new version.
 }
 
 fn Group.check_seen(self, seen: Version) {

@@ -300,7 +300,7 @@ fn run_on_draft(edit draft: State, request: Request) -> Text {
     :log(group, after) => replies.log_page(draft, replies.choose_log_page(draft, group, after))
     :export => replies.export(draft)
     :remove(shot) => {
-      draft.remove_shot(shot)
+      draft.remove_shot(shot, :noted)
       "OK\n"
     }
     :subscribe(_) | :unsubscribe(_) => panic("this request needs a connection")

@@ -36,6 +36,7 @@ pub type State {
   balances: store.Table<(Name, Name), Balance> = store.Table(),
 
   // The key is a group and a shot, and the value is the group's version when that shot last left.
+  // state/departures.stet says what it's for.
   departures: store.Table<(Name, Name), Version> = store.Table(),
 }
 

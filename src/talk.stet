@@ -10,7 +10,7 @@ import ./protocol { Request }
 import ./rejection { Rejection }
 import ./replies
 import ./saving
-import ./state { database, max_shots, State }
+import ./state { database, Departure, max_shots, State }
 import ./subscriptions { Subscriptions }
 
 pub const options: listener.Options = listener.Options {
@@ -88,7 +88,8 @@ fn respond(
     }
     :remove(shot) => {
       has_memory = config.has_memory_for_growth(memory_kept_from_old_names())
-      saving.change((state, _) => state.remove_shot(shot, has_memory))
+      departure: Departure = if has_memory { :noted } else { :unnoted }
+      saving.change((state, _) => state.remove_shot(shot, departure))
       "OK\n"
     }
     :rename(shot, new_name) => {

@@ -1,7 +1,7 @@
 test "a shot that left is remembered in just its own group, until that's trimmed" {
   var state = State {}
   _ = state.add_shots("a", ["a1", "a2"])
-  state.remove_shot("a2")
+  state.remove_shot("a2", :noted)
   _ = state.add_shots("b", ["b1"])
   _ = state.trim_look("b", 0, trim_of(:set, 2.0), Moment.epoch())
   expect state.may_have_shown("a", "a1") and state.may_have_shown("a", "a2")
@@ -20,7 +20,7 @@ test "once a shot has left unnoted, only a rename that can't clash is accepted u
   var state = State {}
   _ = state.add_shots("a", ["a1", "a2", "a3"])
   _ = state.balance_shots("a", 0, [0.5; 7], ["a1"], Moment.epoch())
-  state.remove_shot("a2", has_memory: false)
+  state.remove_shot("a2", :unnoted)
   expect state.departures.size() == 0
 
   expect state.rename_shot("a1", "a2") fails Rejection.recently_used("a2", "a")

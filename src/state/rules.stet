@@ -88,8 +88,15 @@ spec fn State.has_every_shots_group(self) -> Bool {
 
 pub proof fn new_state_has_every_shots_group() { claim State {}.has_every_shots_group() }
 
-// ## Balances
+// ## Balances and departures
 // With `versions_step`, these make a shot, a group and a version always mean the same values.
+// departures.stet explains how.
+
+fn leavers_are_known(before: State, after: State) -> Bool {
+  after.shots.all_changes(before.shots, (name, was, _) => {
+    was is not some(shot) or after.may_have_shown(shot.group, name)
+  })
+}
 
 fn balances_stay(before: State, after: State) -> Bool {
   after.balances.all_changes(before.balances, ((group, shot), _, now) => {
@@ -105,22 +112,6 @@ fn is_balance_step(before: State, after: State, group: Name) -> Bool {
     and after.groups.get(group) is some(now)
     and now.version == was.version + 1
     and now.look == was.look
-}
-
-// Whether a change gives `name` the balance of a shot that leaves the group, and is free to.
-fn is_rename_to(before: State, after: State, group: Name, name: Name) -> Bool {
-  balance = after.balance_of(group, name)
-  is_made_up = after.shots.all_changes(before.shots, (old_name, was, now) => {
-    not (was?.group == group and now is none and before.balance_of(group, old_name) == balance)
-  })
-
-  not is_made_up and not before.shots.has(name) and not before.would_clash(group, name, balance)
-}
-
-fn leavers_are_known(before: State, after: State) -> Bool {
-  after.shots.all_changes(before.shots, (name, was, _) => {
-    was is not some(shot) or after.may_have_shown(shot.group, name)
-  })
 }
 
 // ## Updates

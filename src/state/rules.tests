@@ -82,7 +82,7 @@ test "a shot can't be added or moved to a group that doesn't exist" {
 
 test "a shot can't join or leave a group without its subscribers hearing" {
   expect is_allowed(state => _ = state.add_shots("a", ["a1", "a2"]))
-  expect is_allowed(state => state.remove_shot("a1"))
+  expect is_allowed(state => state.remove_shot("a1", :noted))
 
   rule = "a shot that joins or leaves raises the revision"
   expect rule_broken_by(state => state.shots.put("a2", Shot { group: "a" })) == rule
@@ -95,7 +95,7 @@ test "a shot can't join or leave a group without its subscribers hearing" {
 
 test "a shot can't leave a group without being remembered" {
   expect rule_broken_by(state => {
-    state.remove_shot("a1")
+    state.remove_shot("a1", :noted)
     state.departures.remove(("a", "a1"))
   }) == "a shot that leaves a group is remembered"
 }

@@ -64,8 +64,7 @@ pub fn State.add_shots(edit self, group: Name, shots: [Name]) -> Version {
 }
 
 // The shot's group stays, even if it's now empty, so that its versions are never used again.
-// Without `has_memory`, this adds no row.
-pub fn State.remove_shot(edit self, name: Name, has_memory: Bool = true) {
+pub fn State.remove_shot(edit self, name: Name, departure: Departure) {
   // Any shot can be removed. No other goes with it, and no look, balance or version moves.
   claim identical(@balances, old @balances)
   claim keeps_looks_and_versions(old self, self)
@@ -75,15 +74,7 @@ pub fn State.remove_shot(edit self, name: Name, has_memory: Bool = true) {
   }
 
   shot = @shots.get(name) else fail Rejection.no_shot(name)
-  var group = @groups.get(shot.group) else panic("a shot's group is never removed")
-  group.note_shot_change()
-  if has_memory {
-    @departures.put((shot.group, name), group.version)
-  } else {
-    group.lose_track_of_departures()
-  }
-
-  @groups.put(shot.group, group)
+  @record_departure(shot.group, name, departure)
   @shots.remove(name)
 }
 
@@ -139,7 +130,7 @@ pub fn State.rename_shot(edit self, name: Name, new_name: Name) -> Version {
   balance = @balance_of(group, name)
   if @would_clash(group, new_name, balance) { fail Rejection.recently_used(new_name, group) }
 
-  @remove_shot(name)  // This comes first, since the group or the day may be full.
+  @remove_shot(name, :noted)  // This comes first, since the group or the day may be full.
   @shots.insert(new_name, Shot { group })
 
   // A neutral shot needs no row, unless there's an earlier shot's to replace.
