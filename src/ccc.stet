@@ -2,9 +2,6 @@
 // Nothing in it needs escaping, since it holds only Names and numbers.
 import ./state { ShotLook }
 
-// A shot takes about 500 bytes, which are copied as the text grows.
-pub const memory_per_shot = 2048
-
 const opening = """
   <?xml version="1.0" encoding="UTF-8"?>
   <ColorCorrectionCollection xmlns="urn:ASC:CDL:v1.01">

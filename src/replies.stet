@@ -2,14 +2,9 @@
 import time
 import ./ccc
 import ./groups { Version }
+import ./memory
 import ./names { Name }
 import ./state { LogEntry, ShotLook, State }
-
-// A line has two names, a version and ten numbers, and is copied as the reply grows.
-pub const memory_per_line = 1024
-
-// A growing reply's old and new copies can take three times its size.
-const memory_per_name_byte = 3
 
 const log_page_size = 1_000
 
@@ -42,18 +37,11 @@ pub fn show(state: State, group: Name) -> Text {
 
 // The trims that a LOG will list, and the memory that writing them takes. The log's entries never
 // change, so both stay right if more trims land before the page is written.
-pub data LogPage { group: Name, after: Version, size: Size, memory: Int }
+pub data LogPage { group: Name, after: Version, size: Size, memory_needed: Int }
 
 pub fn choose_log_page(state: State, group: Name, after: Version) -> LogPage {
-  costs = state.log_after(group, after, log_page_size).map(row => row.read(memory_for_entry))
-  LogPage { group, after, size: costs.size, memory: costs.sum() }
-}
-
-fn memory_for_entry(entry: LogEntry) -> Int {
-  match entry.kind {
-    :set | :nudge => memory_per_line
-    :balance(_, shots) => memory_per_line + shots.sum(shot => shot.size * memory_per_name_byte)
-  }
+  costs = state.log_after(group, after, log_page_size).map(row => row.read(memory.for_log_line))
+  LogPage { group, after, size: costs.size, memory_needed: costs.sum() }
 }
 
 // A page can name 100,000 shots, so each line goes straight into the reply.

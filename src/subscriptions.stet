@@ -1,6 +1,7 @@
 // The groups that one connection has subscribed to. There's no queue of updates: a client that
 // falls behind is sent each group as it is by then, so it takes no memory and holds nobody up.
 import server/listener
+import ./memory
 import ./names { Name }
 import ./rejection { Rejection }
 import ./replies
@@ -47,7 +48,7 @@ pub fn Subscriptions.has_news(self, state: State) -> Bool {
 pub fn Subscriptions.send_updates(edit self, edit connection: listener.Connection) {
   for group in @sent.keys() {
     if @sent.get(group) == some(revision(database.state(), group)) { continue }
-    connection.reserve_memory(database.state().count_shots_in(group) * replies.memory_per_line)
+    connection.reserve_memory(memory.for_lines(database.state().count_shots_in(group)))
     connection.send(@take_update(database.state(), group))
     connection.mark_idle()
   }

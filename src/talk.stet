@@ -1,16 +1,15 @@
 // Handles one connection. A write gets its reply only once it's on disk.
 import error
 import net
-import server/config
 import server/listener
 import server/saved_state
-import ./ccc
 import ./groups { Version }
+import ./memory
 import ./protocol { Request }
 import ./rejection { Rejection }
 import ./replies
 import ./saving
-import ./state { database, Departure, max_shots, State }
+import ./state { database, State }
 import ./subscriptions { Subscriptions }
 
 pub const options: listener.Options = listener.Options {
@@ -19,7 +18,7 @@ pub const options: listener.Options = listener.Options {
   request_read_timeout: 30s,
   shutdown_timeout: 4s,
   files_per_connection: 0,
-  memory_per_connection: 256 << 10,
+  memory_per_connection: memory.per_connection,
 }
 
 pub fn handle_connection(edit connection: listener.Connection) {
@@ -87,43 +86,41 @@ fn respond(
       "OK {version}\n"
     }
     :remove(shot) => {
-      has_memory = config.has_memory_for_growth(memory_kept_from_old_names())
-      departure: Departure = if has_memory { :noted } else { :unnoted }
+      departure = memory.choose_departure(database.state())
       saving.change((state, _) => state.remove_shot(shot, departure))
       "OK\n"
     }
     :rename(shot, new_name) => {
-      version =
-        save_growth(memory_kept_from_old_names(), (state, _) => state.rename_shot(shot, new_name))
+      has_room = memory.has_room_for_old_name(database.state())
+      version = save_growth(has_room, (state, _) => state.rename_shot(shot, new_name))
       "OK {version}\n"
     }
     :trim_look(group, seen, trim) => {
-      version =
-        save_growth(memory_kept_from_log, (state, now) => state.trim_look(group, seen, trim, now))
+      has_room = memory.has_room_for_trim()
+      version = save_growth(has_room, (state, now) => state.trim_look(group, seen, trim, now))
       "OK {version}\n"
     }
     :balance(group, seen, numbers, shots) => {
-      version = save_growth(
-        memory_kept_from_log,
-        (state, now) => state.balance_shots(group, seen, numbers, shots, now),
-      )
+      has_room = memory.has_room_for_trim()
+      version =
+        save_growth(has_room, (state, now) => state.balance_shots(group, seen, numbers, shots, now))
       "OK {version}\n"
     }
     :get(shots) => {
-      connection.reserve_memory(shots.size * replies.memory_per_line)
+      connection.reserve_memory(memory.for_lines(shots.size))
       replies.looks(database.state(), shots)
     }
     :show(group) => {
-      connection.reserve_memory(database.state().count_shots_in(group) * replies.memory_per_line)
+      connection.reserve_memory(memory.for_lines(database.state().count_shots_in(group)))
       replies.show(database.state(), group)
     }
     :log(group, after) => {
       page = replies.choose_log_page(database.state(), group, after)
-      connection.reserve_memory(page.memory)
+      connection.reserve_memory(page.memory_needed)
       replies.log_page(database.state(), page)
     }
     :export => {
-      connection.reserve_memory(database.state().count_shots() * ccc.memory_per_shot)
+      connection.reserve_memory(memory.for_export(database.state()))
       replies.export(database.state())
     }
     :subscribe(group) => {
@@ -137,27 +134,12 @@ fn respond(
   }
 }
 
-// Trims add to tables that have no quota, so they have to leave this much memory free. That's
-// enough for the largest reply, an export or a page of balances from the log, and for 1 KB to store
-// each shot and a group.
-const memory_kept_from_log = max_shots * (ccc.memory_per_shot + 1024)
-
-// A shot takes about 350 bytes, and a group takes less.
-const memory_per_row = 384
-
-// What's kept of old names has no quota either. It may use what shots and groups don't need of that
-// 1 KB, so a name can still be corrected once the log is full.
-fn memory_kept_from_old_names() -> Int {
-  max_shots * ccc.memory_per_shot + database.state().count_free_rows() * memory_per_row
-}
-
 type MemoryIsFull {}
 
 fn save_growth(
-  kept_free: Int,
+  has_room: Bool,
   apply: fn(edit State, Moment) -> Version fails Rejection,
 ) -> Version {
-  has_room = config.has_memory_for_growth(kept_free)
   saving.change((state, tx) => {
     version = apply(edit state, tx.now)
 
