@@ -1,15 +1,13 @@
 // Handles one connection. A write gets its reply only once it's on disk.
-import error
 import net
 import server/listener
 import server/saved_state
-import ./groups { Version }
 import ./memory
 import ./protocol { Request }
 import ./rejection { Rejection }
 import ./replies
-import ./saving
-import ./state { database, State }
+import ./saving { Unsaved }
+import ./state { database }
 import ./subscriptions { Subscriptions }
 
 pub const options: listener.Options = listener.Options {
@@ -35,25 +33,13 @@ pub fn handle_connection(edit connection: listener.Connection) {
         // The client may be speaking another protocol, so its later lines mustn't run as commands.
         Rejection(:unknown) => return connection.send(Rejection.unknown.reply())
         Rejection(reason) => reason.reply()
+        Unsaved(outcome) => outcome.reply()
         listener.EndReason(reason) => fail reason
-        MemoryIsFull(_) => {
-          Log.line("can't save a trim or a rename: the day has filled its share of the memory")
-          reply_to_unsaved()
-        }
-        error.Error(failure) => {
-          Log.line("can't save a change: {failure}")
-          if failure.had_no_effect() { reply_to_unsaved() } else { "ERR maybe_saved\n" }
-        }
       }
     }
 
     connection.send(reply)
   }
-}
-
-// This try had no effect, but it may be the repeat of one that a restart would bring back.
-fn reply_to_unsaved() -> Text {
-  if saving.is_all_settled() { "ERR not_saved\n" } else { "ERR maybe_saved\n" }
 }
 
 // Waits for the next line, but returns none if a subscribed group changes first.
@@ -92,18 +78,20 @@ fn respond(
     }
     :rename(shot, new_name) => {
       has_room = memory.has_room_for_old_name(database.state())
-      version = save_growth(has_room, (state, _) => state.rename_shot(shot, new_name))
+      version = saving.change_if(has_room, (state, _) => state.rename_shot(shot, new_name))
       "OK {version}\n"
     }
     :trim_look(group, seen, trim) => {
       has_room = memory.has_room_for_trim()
-      version = save_growth(has_room, (state, now) => state.trim_look(group, seen, trim, now))
+      version = saving.change_if(has_room, (state, now) => state.trim_look(group, seen, trim, now))
       "OK {version}\n"
     }
     :balance(group, seen, numbers, shots) => {
       has_room = memory.has_room_for_trim()
-      version =
-        save_growth(has_room, (state, now) => state.balance_shots(group, seen, numbers, shots, now))
+      version = saving.change_if(
+        has_room,
+        (state, now) => state.balance_shots(group, seen, numbers, shots, now),
+      )
       "OK {version}\n"
     }
     :get(shots) => {
@@ -132,21 +120,6 @@ fn respond(
       "OK\n"
     }
   }
-}
-
-type MemoryIsFull {}
-
-fn save_growth(
-  has_room: Bool,
-  apply: fn(edit State, Moment) -> Version fails Rejection,
-) -> Version {
-  saving.change((state, tx) => {
-    version = apply(edit state, tx.now)
-
-    // This comes second, so that the repeat of a trim that landed is still told that it's stale.
-    if not has_room { fail MemoryIsFull {} }
-    version
-  })
 }
 
 // The listener calls this whenever a connection ends, unless handle_connection returned normally.
