@@ -2,20 +2,24 @@
 import tasks
 import server/scenarios { close, power_loss, set_disk_fault, start, wait, write_bytes }
 import ./helpers {
-  neutral, nudge_red, receive, send, subscribe_to_sc12, update, with_red, with_server,
+  neutral, nudge_red, receive, send, subscribe_to_sc12, update, values, with_server,
 }
 
 with scenarios
+
+// The trim that most of these tests try to save, and the look that it gives.
+const nudge: Text = nudge_red("sc12", 0, "0.5")
+const nudged: Text = values("1.5 1 1 0 0 0 1 1 1 1")
 
 test "a trim that can't be saved is never shown" {
   with_server(() => {
     expect send("dit", "ADD sc12 12A") == "OK 0"
     set_disk_fault(:full)
-    expect send("colorist", nudge_red("sc12", 0, "0.5")) == "ERR not_saved"
+    expect send("colorist", nudge) == "ERR not_saved"
     expect send("monitor", "GET 12A") == "OK 1\n12A sc12 0 {neutral}"
 
     set_disk_fault(:ok)
-    expect send("colorist", nudge_red("sc12", 0, "0.5")) == "OK 1"
+    expect send("colorist", nudge) == "OK 1"
   })
 }
 
@@ -23,9 +27,9 @@ test "a trim that can't be saved is never shown" {
 test "whatever fails, a trim lands whole or not at all, and sending it again is safe" {
   with_server(() => {
     expect send("dit", "ADD sc12 12A 12B") == "OK 0"
-    reply = simulate(() => send("colorist", nudge_red("sc12", 0, "0.5")))
+    reply = simulate(() => send("colorist", nudge))
 
-    trimmed = "OK 2\n12A sc12 1 {with_red("1.500000")}\n12B sc12 1 {with_red("1.500000")}"
+    trimmed = "OK 2\n12A sc12 1 {nudged}\n12B sc12 1 {nudged}"
     var shown = send("monitor", "GET 12A 12B")
     untrimmed = "OK 2\n12A sc12 0 {neutral}\n12B sc12 0 {neutral}"
     if reply == "" and shown == untrimmed {
@@ -38,8 +42,7 @@ test "whatever fails, a trim lands whole or not at all, and sending it again is 
     if reply == "OK 1" { expect was_saved }
     if reply == "ERR not_saved" { expect not was_saved }
 
-    expect send("again", nudge_red("sc12", 0, "0.5"))
-      == if was_saved { "ERR stale 1" } else { "OK 1" }
+    expect send("again", nudge) == if was_saved { "ERR stale 1" } else { "OK 1" }
     expect send("monitor", "GET 12A 12B") == trimmed
   })
 }
@@ -48,13 +51,13 @@ test "a trim that's sent again while the first is still being saved lands only o
   with_server(() => {
     expect send("dit", "ADD sc12 12A") == "OK 0"
     set_disk_fault(:slow(5s))
-    expect write_bytes("lost", "{nudge_red("sc12", 0, "0.5")}\n", 1s).bytes() == ""
+    expect write_bytes("lost", "{nudge}\n", 1s).bytes() == ""
     close("lost")
     expect send("again", "LOG sc12 0") == "OK 0"
 
-    expect send("again", nudge_red("sc12", 0, "0.5")) == "ERR stale 1"
+    expect send("again", nudge) == "ERR stale 1"
     expect send("again", "LOG sc12 0").starts_with("OK 1\n")
-    expect send("again", "GET 12A") == "OK 1\n12A sc12 1 {with_red("1.500000")}"
+    expect send("again", "GET 12A") == "OK 1\n12A sc12 1 {nudged}"
   })
 }
 
@@ -63,19 +66,17 @@ test "nobody is shown a trim while it waits for a slow disk" {
     subscribe_to_sc12()
     exported = send("post", "EXPORT")
     set_disk_fault(:slow(20s))
-    expect write_bytes("colorist", "{nudge_red("sc12", 0, "0.5")}\n", 1s).bytes() == ""
+    expect write_bytes("colorist", "{nudge}\n", 1s).bytes() == ""
 
     expect receive("monitor") == ""
-    expect send("late", "SUBSCRIBE sc12") == "OK\n{update("sc12", 0, "1.000000", ["12A"])}"
+    expect send("late", "SUBSCRIBE sc12") == "OK\n{update("sc12", 0, neutral, ["12A"])}"
     expect send("asker", "GET 12A") == "OK 1\n12A sc12 0 {neutral}"
     expect send("post", "LOG sc12 0") == "OK 0"
     expect send("post", "EXPORT") == exported
 
     wait(20s)
     expect receive("colorist") == "OK 1"
-    for name in ["monitor", "late"] {
-      expect receive(name) == update("sc12", 1, "1.500000", ["12A"])
-    }
+    for name in ["monitor", "late"] { expect receive(name) == update("sc12", 1, nudged, ["12A"]) }
   })
 }
 
@@ -83,12 +84,12 @@ test "a subscriber isn't sent a trim that a full disk refused, and still gets th
   with_server(() => {
     subscribe_to_sc12()
     set_disk_fault(:full)
-    expect send("colorist", nudge_red("sc12", 0, "0.5")) == "ERR not_saved"
+    expect send("colorist", nudge) == "ERR not_saved"
     expect receive("monitor") == ""
 
     set_disk_fault(:ok)
     expect send("colorist", nudge_red("sc12", 0, "0.25")) == "OK 1"
-    expect receive("monitor") == update("sc12", 1, "1.250000", ["12A"])
+    expect receive("monitor") == update("sc12", 1, values("1.25 1 1 0 0 0 1 1 1 1"), ["12A"])
   })
 }
 
@@ -96,7 +97,7 @@ test "a subscriber isn't sent a trim whose sync failed" {
   with_server(() => {
     subscribe_to_sc12()
     set_disk_fault(:error)
-    expect send("colorist", nudge_red("sc12", 0, "0.5")) == "ERR maybe_saved"
+    expect send("colorist", nudge) == "ERR maybe_saved"
     expect receive("monitor") == ""
   })
 }
@@ -105,11 +106,14 @@ test "whatever fails, what a subscriber was shown survives a power failure" {
   with_server(() => {
     subscribe_to_sc12()
     (request, changed) = each(
-      (nudge_red("sc12", 0, "0.5"), update("sc12", 1, "1.500000", ["12A"])),
-      ("BALANCE sc12 0 2 1 1 0 0 0 1 12A", update("sc12", 1, "2.000000", ["12A"])),
-      ("ADD sc12 12B", update("sc12", 0, "1.000000", ["12A", "12B"])),
-      ("REMOVE 12A", update("sc12", 0, "1.000000", [])),
-      ("RENAME 12A 12B", update("sc12", 0, "1.000000", ["12B"])),
+      (nudge, update("sc12", 1, nudged, ["12A"])),
+      (
+        "BALANCE sc12 0 2 1 1 0 0 0 1 12A",
+        update("sc12", 1, values("2 1 1 0 0 0 1 1 1 1"), ["12A"]),
+      ),
+      ("ADD sc12 12B", update("sc12", 0, neutral, ["12A", "12B"])),
+      ("REMOVE 12A", update("sc12", 0, neutral, [])),
+      ("RENAME 12A 12B", update("sc12", 0, neutral, ["12B"])),
     )
     (reply, during) = simulate(
       () => tasks.all(() => send("colorist", request), () => write_bytes("monitor", [], 1s))
@@ -123,7 +127,7 @@ test "whatever fails, what a subscriber was shown survives a power failure" {
     power_loss()
     start([])
     saved = send("restarted", "SUBSCRIBE sc12").trim_prefix("OK\n")
-    expect saved == changed or saved == update("sc12", 0, "1.000000", ["12A"])
+    expect saved == changed or saved == update("sc12", 0, neutral, ["12A"])
     if pushed == changed or reply.starts_with("OK") { expect saved == changed }
     if reply == "ERR not_saved" { expect saved != changed }
   })

@@ -2,8 +2,8 @@
 import tasks
 import server/scenarios { send_sigterm, start }
 import ./helpers {
-  balance_and_trim_a_scene, match_a_camera, neutral, nudge_red, receive, send, six,
-  subscribe_to_sc12, update, with_red, with_server,
+  balance_and_trim_a_scene, exported_shots, match_a_camera, neutral, neutral_balance, nudge_red,
+  receive, send, subscribe_to_sc12, update, values, with_server,
 }
 
 with scenarios
@@ -13,24 +13,17 @@ test "a balance reaches just the shots that it names, and stays through a later 
     match_a_camera()
     expect receive("monitor").lines() == [
       "UPDATE sc12 2 3",
-      "12A sc12 2 {six("1.2 1 0.8 0.01 0 -0.02 1 1 1.1 1.5")}",
-      "12B sc12 2 {six("1.32 1 0.76 0.034 0 -0.028 1 1 1.1 1.35")}",
-      "12C sc12 2 {six("1.32 1 0.76 0.034 0 -0.028 1 1 1.1 1.35")}",
+      "12A sc12 2 {values("1.2 1 0.8 0.01 0 -0.02 1 1 1.1 1.5")}",
+      "12B sc12 2 {values("1.32 1 0.76 0.034 0 -0.028 1 1 1.1 1.35")}",
+      "12C sc12 2 {values("1.32 1 0.76 0.034 0 -0.028 1 1 1.1 1.35")}",
     ]
 
     expect send("bo", nudge_red("sc12", 1, "0.3")) == "ERR stale 2"
     expect send("bo", nudge_red("sc12", 2, "0.3")) == "OK 3"
-    plain = six("1.5 1 0.8 0.01 0 -0.02 1 1 1.1 1.5")
-    matched = six("1.65 1 0.76 0.04 0 -0.028 1 1 1.1 1.35")
+    plain = values("1.5 1 0.8 0.01 0 -0.02 1 1 1.1 1.5")
+    matched = values("1.65 1 0.76 0.04 0 -0.028 1 1 1.1 1.35")
     expect send("bo", "GET 12A 12B") == "OK 2\n12A sc12 3 {plain}\n12B sc12 3 {matched}"
-
-    file = send("post", "EXPORT")
-    exported = file.lines()
-      .filter(
-        line => ["<Slope>", "<Offset>", "<Power>", "<Saturation>"].any(it => line.contains(it))
-      )
-      .map(line => (line.cut('>').1 else "").cut('<').0)
-    expect exported.join(" ") == "{plain} {matched} {matched}"
+    expect exported_shots() == ["12A {plain}", "12B {matched}", "12C {matched}"]
   })
 }
 
@@ -66,7 +59,7 @@ test "a shot's saturation stops at 4, and that doesn't wear its balance down" {
   with_server(() => {
     balance_and_trim_a_scene()
     reply = send("ann", "GET 12A 12B 12C")
-    expect reply.lines()[1..].filter_map(line => line.words().last()).join(" ") == six("1 0.9 3")
+    expect reply.lines()[1..].filter_map(line => line.words().last()).join(" ") == values("1 0.9 3")
   })
 }
 
@@ -74,22 +67,22 @@ test "a BALANCE that changes no value still raises the version" {
   with_server(() => {
     subscribe_to_sc12()
     expect send("ann", "BALANCE sc12 0 1 1 1 0 0 0 1 12A") == "OK 1"
-    expect receive("monitor") == update("sc12", 1, "1.000000", ["12A"])
+    expect receive("monitor") == update("sc12", 1, neutral, ["12A"])
   })
 }
 
 test "SHOW gives the group's own look, and the balance of each shot that's in it now" {
   with_server(() => {
     balance_and_trim_a_scene()
-    own = "sc12 5 {six("1.5 1 0.8 0.01 0 -0.02 1 1 1.1 1")}"
-    a = "12A {six("1 1 1 0 0 0 1")}"
-    b = "12B {six("1.1 1 0.95 0.02 0 -0.01 0.9")}"
-    c = "12C {six("1 1 1 0 0 0 3")}"
+    own = "sc12 5 {values("1.5 1 0.8 0.01 0 -0.02 1 1 1.1 1")}"
+    a = "12A {neutral_balance}"
+    b = "12B {values("1.1 1 0.95 0.02 0 -0.01 0.9")}"
+    c = "12C {values("1 1 1 0 0 0 3")}"
     expect send("ann", "SHOW sc12") == "OK 4\n{own}\n{a}\n{b}\n{c}"
 
     expect send("dit", "REMOVE 12B\nADD sc13 12B") == "OK\nOK 0"
     expect send("ann", "SHOW sc12") == "OK 3\n{own}\n{a}\n{c}"
-    expect send("ann", "SHOW sc13") == "OK 2\nsc13 0 {neutral}\n12B {six("1 1 1 0 0 0 1")}"
+    expect send("ann", "SHOW sc13") == "OK 2\nsc13 0 {neutral}\n12B {neutral_balance}"
     expect send("dit", "REMOVE 12B") == "OK"
     expect send("ann", "SHOW sc13") == "OK 1\nsc13 0 {neutral}"
 
@@ -110,7 +103,7 @@ test "a shot starts neutral in another group, and has its balance again when it 
     start([])
     expect send("later", "ADD sc12 12B") == "OK 5"
     expect send("later", "GET 12B")
-      == "OK 1\n12B sc12 5 {six("1.65 1 0.76 0.04 0 -0.028 1 1 1.1 0.9")}"
+      == "OK 1\n12B sc12 5 {values("1.65 1 0.76 0.04 0 -0.028 1 1 1.1 0.9")}"
   })
 }
 
@@ -120,7 +113,7 @@ test "a balance is rounded before it's checked, and may take a shot past a milli
     expect send("ann", "SET sc13 0 1000000 0.333333 1 0 0 0 1 1 1 1") == "OK 1"
     expect send("ann", "BALANCE sc13 1 10.0000004 0.333333 0 -1 -0.000001 0 1 13A") == "OK 2"
     expect send("ann", "GET 13A")
-      == "OK 1\n13A sc13 2 {six("10000000 0.111111 0 -1000000 0 0 1 1 1 1")}"
+      == "OK 1\n13A sc13 2 {values("10000000 0.111111 0 -1000000 0 0 1 1 1 1")}"
     expect send("ann", nudge_red("sc13", 2, "-1")) == "OK 3"
   })
 }
@@ -137,9 +130,12 @@ test "when a BALANCE and a NUDGE name one version at once, one is told to redo i
     )
     expect [balanced, nudged].sorted() == ["ERR stale 1", "OK 1"]
 
-    (a, b) = if balanced == "OK 1" { ("1.000000", "2.000000") } else { ("1.500000", "1.500000") }
-    expect send("monitor", "GET 12A 12B")
-      == "OK 2\n12A sc12 1 {with_red(a)}\n12B sc12 1 {with_red(b)}"
+    (red_a, red_b) = if balanced == "OK 1" { ("1", "2") } else { ("1.5", "1.5") }
+    expect send("monitor", "GET 12A 12B").lines() == [
+      "OK 2",
+      "12A sc12 1 {values("{red_a} 1 1 0 0 0 1 1 1 1")}",
+      "12B sc12 1 {values("{red_b} 1 1 0 0 0 1 1 1 1")}",
+    ]
   })
 }
 
@@ -157,7 +153,7 @@ test "a shot that's moved as it's balanced takes no balance with it" {
     expect balanced is "OK 1" | "ERR no_shot 12B" | "ERR taken 12B sc13"
     expect send("monitor", "GET 12B") == "OK 1\n12B sc13 0 {neutral}"
 
-    shown = if balanced == "OK 1" { "1 {with_red("2.000000")}" } else { "0 {neutral}" }
+    shown = if balanced == "OK 1" { "1 {values("2 1 1 0 0 0 1 1 1 1")}" } else { "0 {neutral}" }
     expect send("dit", "REMOVE 12B\nADD sc12 12B").starts_with("OK\nOK ")
     expect send("monitor", "GET 12A 12B") == "OK 2\n12A sc12 {shown}\n12B sc12 {shown}"
   })

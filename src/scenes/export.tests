@@ -1,6 +1,6 @@
 // The .ccc file that EXPORT writes.
 import server/scenarios { send_sigterm, start }
-import ./helpers { nudge_red, send, update, with_server }
+import ./helpers { exported_shots, neutral, nudge_red, send, update, with_server }
 
 with scenarios
 
@@ -10,11 +10,10 @@ test "updates, SHOW and the export list shots in byte order, and leave out a rem
     expect send("dit", "REMOVE gone") == "OK"
 
     in_order: List<Str> = ["-", "9", "B", "_", "a10", "a9", "b"]
-    expect send("monitor", "SUBSCRIBE sc1") == "OK\n{update("sc1", 0, "1.000000", in_order)}"
+    expect send("monitor", "SUBSCRIBE sc1") == "OK\n{update("sc1", 0, neutral, in_order)}"
     shown = send("ann", "SHOW sc1")
     expect shown.lines()[2..].map(line => line.cut(' ').0) == in_order
-    file = send("post", "EXPORT")
-    expect file.split_text("id=\"").list()[1..].map(rest => rest.cut('"').0) == in_order
+    expect exported_shots() == in_order.map(shot => "{shot} {neutral}")
   })
 }
 

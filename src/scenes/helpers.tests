@@ -17,35 +17,33 @@ pub fn receive(connection: Str) -> Text {
   write_bytes(connection, [], 1s).bytes().utf8_lossy().trim_suffix("\n")
 }
 
-pub const neutral =
-  "1.000000 1.000000 1.000000 0.000000 0.000000 0.000000 1.000000 1.000000 1.000000 1.000000"
-
-// A nudge of just the red slope, and the neutral look with that slope changed.
-pub fn nudge_red(group: Str, seen: Int, change: Str) -> Text {
-  "NUDGE {group} {seen} {change} 0 0 0 0 0 0 0 0 0"
-}
-
-pub fn with_red(slope: Str) -> Text { "{slope}{neutral.trim_prefix("1.000000")}" }
-
-// The update for a group whose look is neutral but for its red slope.
-pub fn update(group: Str, version: Int, red: Str, shots: [Str]) -> Text {
-  lines = shots.map(shot => "\n{shot} {group} {version} {with_red(red)}")
-  "UPDATE {group} {version} {shots.size}{lines.join("")}"
-}
-
-pub fn subscribe_to_sc12() {
-  expect send("dit", "ADD sc12 12A") == "OK 0"
-  expect send("monitor", "SUBSCRIBE sc12") == "OK\n{update("sc12", 0, "1.000000", ["12A"])}"
-}
-
 // Writes each of these numbers with six decimals, as a reply does.
-pub fn six(numbers: Str) -> Text {
+pub fn values(numbers: Str) -> Text {
   numbers.words()
     .map(number => {
       (whole, fraction) = number.cut('.')
       "{whole}.{(fraction else "").pad_end(6, '0')}"
     })
     .join(" ")
+}
+
+pub const neutral: Text = values("1 1 1 0 0 0 1 1 1 1")
+pub const neutral_balance: Text = values("1 1 1 0 0 0 1")
+
+// The request that nudges just the red slope.
+pub fn nudge_red(group: Str, seen: Int, change: Str) -> Text {
+  "NUDGE {group} {seen} {change} 0 0 0 0 0 0 0 0 0"
+}
+
+// The update for a group whose shots all show this look.
+pub fn update(group: Str, version: Int, look: Str, shots: [Str]) -> Text {
+  lines = shots.map(shot => "\n{shot} {group} {version} {look}")
+  "UPDATE {group} {version} {shots.size}{lines.join("")}"
+}
+
+pub fn subscribe_to_sc12() {
+  expect send("dit", "ADD sc12 12A") == "OK 0"
+  expect send("monitor", "SUBSCRIBE sc12") == "OK\n{update("sc12", 0, neutral, ["12A"])}"
 }
 
 pub fn match_a_camera() {
@@ -60,7 +58,7 @@ pub fn balance_and_trim_a_scene() {
   match_a_camera()
   expect send("ann", nudge_red("sc12", 2, "0.3")) == "OK 3"
   expect send("ann", "BALANCE sc12 3 1 1 1 0 0 0 3 12C") == "OK 4"
-  expect send("ann", "GET 12C") == "OK 1\n12C sc12 4 {six("1.5 1 0.8 0.01 0 -0.02 1 1 1.1 4")}"
+  expect send("ann", "GET 12C") == "OK 1\n12C sc12 4 {values("1.5 1 0.8 0.01 0 -0.02 1 1 1.1 4")}"
   expect send("ann", "NUDGE sc12 4 0 0 0 0 0 0 0 0 0 -0.5") == "OK 5"
 }
 
@@ -68,9 +66,9 @@ pub fn balance_and_trim_a_scene() {
 pub fn exported_shots() -> List<Text> {
   file = send("post", "EXPORT")
   file.split_text("id=\"").list()[1..].map(correction => {
-    values = ["<Slope>", "<Offset>", "<Power>", "<Saturation>"].map(
+    numbers = ["<Slope>", "<Offset>", "<Power>", "<Saturation>"].map(
       tag => (correction.cut_text(tag).1 else "").cut('<').0
     )
-    "{correction.cut('"').0} {values.join(" ")}"
+    "{correction.cut('"').0} {numbers.join(" ")}"
   })
 }

@@ -1,11 +1,9 @@
 // When a change that wasn't saved gets ERR not_saved, and when it gets ERR maybe_saved.
 import tasks
 import server/scenarios { kill, set_disk_fault, start }
-import ./helpers { exported_shots, neutral, nudge_red, send, with_red, with_server }
+import ./helpers { exported_shots, neutral, nudge_red, send, values, with_server }
 
 with scenarios
-
-const red_nudge = "NUDGE sc12 0 0.5 0 0 0 0 0 0 0 0 0"
 
 // The request is left in doubt, and the disk stays failed.
 fn fail_to_sync(request: Str) {
@@ -22,24 +20,26 @@ fn restart_on_working_disk() {
 
 test "a trim stays in doubt on every connection while the disk stays failed" {
   with_server(() => {
-    fail_to_sync(red_nudge)
-    for name in ["colorist", "other"] { expect send(name, red_nudge) == "ERR maybe_saved" }
+    nudge = nudge_red("sc12", 0, "0.5")
+    fail_to_sync(nudge)
+    for name in ["colorist", "other"] { expect send(name, nudge) == "ERR maybe_saved" }
     expect send("monitor", "GET 12A") == "OK 1\n12A sc12 0 {neutral}"
 
     restart_on_working_disk()
-    expect send("later", red_nudge) is "OK 1" | "ERR stale 1"
+    expect send("later", nudge) is "OK 1" | "ERR stale 1"
     expect send("later", "LOG sc12 0").starts_with("OK 1\n")
-    expect send("later", "GET 12A") == "OK 1\n12A sc12 1 {with_red("1.500000")}"
+    expect send("later", "GET 12A") == "OK 1\n12A sc12 1 {values("1.5 1 1 0 0 0 1 1 1 1")}"
   })
 }
 
 test "the next change that's saved ends the doubt" {
   with_server(() => {
-    fail_to_sync(red_nudge)
+    nudge = nudge_red("sc12", 0, "0.5")
+    fail_to_sync(nudge)
     set_disk_fault(:ok)
     expect send("dit", "ADD sc13 13A") == "OK 0"
     set_disk_fault(:full)
-    expect send("colorist", red_nudge) == "ERR not_saved"
+    expect send("colorist", nudge) == "ERR not_saved"
 
     restart_on_working_disk()
     expect send("later", "LOG sc12 0") == "OK 0"
@@ -68,7 +68,7 @@ fn Change.request(self, version: Int) -> Text {
     :add_again => "ADD sc12 12A"
     :remove => "REMOVE 12B"
     :rename => "RENAME 12A 12B"
-    :set => "SET sc12 {version} {with_red("2")}"
+    :set => "SET sc12 {version} 2 1 1 0 0 0 1 1 1 1"
     :nudge => nudge_red("sc12", version, "0.5")
     :balance => "BALANCE sc12 {version} 2 1 1 0 0 0 1 12A"
   }
@@ -149,7 +149,8 @@ test "a full disk leaves nothing in doubt, however many changes it refuses at on
   with_server(() => {
     expect send("dit", "ADD sc12 12A") == "OK 0"
     set_disk_fault(:full)
-    replies = simulate(only: [], () => tasks.map_index(3, i => send("try-{i}", red_nudge)))
+    nudge = nudge_red("sc12", 0, "0.5")
+    replies = simulate(only: [], () => tasks.map_index(3, i => send("try-{i}", nudge)))
     expect replies.all(reply => reply == "ERR not_saved")
   })
 }

@@ -2,8 +2,8 @@
 import tasks
 import server/scenarios { power_loss, send_sigterm, start, wait }
 import ./helpers {
-  balance_and_trim_a_scene, exported_shots, neutral, nudge_red, receive, send, six, with_red,
-  with_server,
+  balance_and_trim_a_scene, exported_shots, neutral, neutral_balance, nudge_red, receive, send,
+  values, with_server,
 }
 
 with scenarios
@@ -30,14 +30,14 @@ test "a renamed shot keeps its values, and takes its new name's place in the ord
     set_up_two_scenes()
     expect send("dit", "RENAME 12B B002C014") == "OK 5"
 
-    a = six("1.5 1 0.8 0.01 0 -0.02 1 1 1.1 1")
-    b = six("1.65 1 0.76 0.04 0 -0.028 1 1 1.1 0.9")
-    c = six("1.5 1 0.8 0.01 0 -0.02 1 1 1.1 3")
+    a = values("1.5 1 0.8 0.01 0 -0.02 1 1 1.1 1")
+    b = values("1.65 1 0.76 0.04 0 -0.028 1 1 1.1 0.9")
+    c = values("1.5 1 0.8 0.01 0 -0.02 1 1 1.1 3")
     expect receive("monitor").lines()
       == ["UPDATE sc12 5 3", "12A sc12 5 {a}", "12C sc12 5 {c}", "B002C014 sc12 5 {b}"]
     expect send("ann", "GET 12B") == "ERR no_shot 12B"
 
-    other = six("10000000 0.111111 0 -1000000 0 0 1 1 1 1")
+    other = values("10000000 0.111111 0 -1000000 0 0 1 1 1 1")
     expect exported_shots() == ["12A {a}", "12C {c}", "13A {other}", "B002C014 {b}"]
   })
 }
@@ -46,13 +46,13 @@ test "the colorist carries on from the same version, and the log keeps the old n
   with_server(() => {
     rename_and_trim()
     expect send("ann", "GET B002C014")
-      == "OK 1\nB002C014 sc12 6 {six("2.2 1 0.76 0.05 0 -0.028 1 1 1.1 0.9")}"
+      == "OK 1\nB002C014 sc12 6 {values("2.2 1 0.76 0.05 0 -0.028 1 1 1.1 0.9")}"
     expect send("ann", "SHOW sc12").lines() == [
       "OK 4",
-      "sc12 6 {six("2 1 0.8 0.01 0 -0.02 1 1 1.1 1")}",
-      "12A {six("1 1 1 0 0 0 1")}",
-      "12C {six("1 1 1 0 0 0 3")}",
-      "B002C014 {six("1.1 1 0.95 0.02 0 -0.01 0.9")}",
+      "sc12 6 {values("2 1 0.8 0.01 0 -0.02 1 1 1.1 1")}",
+      "12A {neutral_balance}",
+      "12C {values("1 1 1 0 0 0 3")}",
+      "B002C014 {values("1.1 1 0.95 0.02 0 -0.01 0.9")}",
     ]
 
     log = send("ann", "LOG sc12 1")
@@ -95,8 +95,8 @@ test "a shot can take a removed shot's name, and its own old name is left as if 
     expect send("ann", "NUDGE sc12 6 0 0 0 0 0 0 0 0 0 0.2") == "OK 7"
     expect send("dit", "RENAME 12A 12C") == "OK 7"
 
-    matched = "sc12 7 {six("2.2 1 0.76 0.05 0 -0.028 1 1 1.1 1.08")}"
-    both = "OK 2\n12C sc12 7 {six("2 1 0.8 0.01 0 -0.02 1 1 1.1 1.2")}\nB002C014 {matched}"
+    matched = "sc12 7 {values("2.2 1 0.76 0.05 0 -0.028 1 1 1.1 1.08")}"
+    both = "OK 2\n12C sc12 7 {values("2 1 0.8 0.01 0 -0.02 1 1 1.1 1.2")}\nB002C014 {matched}"
     expect send("ann", "GET 12C B002C014") == both
     send_sigterm()
     start([])
@@ -116,7 +116,7 @@ test "a shot in a full group can be renamed" {
     expect send("dit", "ADD big t") == "ERR full"
     expect send("dit", "RENAME s000 t") == "OK 0"
 
-    lines = (shots[1..] + ["t"]).map(shot => "{shot} {six("1 1 1 0 0 0 1")}")
+    lines = (shots[1..] + ["t"]).map(shot => "{shot} {neutral_balance}")
     expect send("ann", "SHOW big") == "OK 1001\nbig 0 {neutral}\n{lines.join("\n")}"
   })
 }
@@ -137,7 +137,7 @@ test "a name that had other values at this version is refused until a trim, even
     expect send("later", nudge_red("sc12", 5, "0")) == "OK 6"
     expect send("later", "RENAME 12B {freed}") == "OK 6"
     expect send("later", "GET {freed}")
-      == "OK 1\n{freed} sc12 6 {six("1.65 1 0.76 0.04 0 -0.028 1 1 1.1 0.9")}"
+      == "OK 1\n{freed} sc12 6 {values("1.65 1 0.76 0.04 0 -0.028 1 1 1.1 0.9")}"
   })
 }
 
@@ -151,7 +151,7 @@ test "a name can be used again at once, if it will show the values that it had" 
     // With no saturation, 12A and 12C look alike, though their balances differ.
     expect send("ann", "NUDGE sc12 5 0 0 0 0 0 0 0 0 0 -1") == "OK 6"
     expect send("dit", "REMOVE 12A\nRENAME 12C 12A") == "OK\nOK 6"
-    expect send("ann", "SHOW sc12").contains("\n12A {six("1 1 1 0 0 0 3")}\n")
+    expect send("ann", "SHOW sc12").contains("\n12A {values("1 1 1 0 0 0 3")}\n")
   })
 }
 
@@ -169,7 +169,7 @@ test "two cameras swap names with one trim" {
     expect send("dit", "ADD sc12 12A 12B\nBALANCE sc12 0 2 1 1 0 0 0 1 12B") == "OK 0\nOK 1"
     for (request, reply) in swap_steps { expect send("dit", request) == reply }
     expect send("monitor", "GET 12A 12B")
-      == "OK 2\n12A sc12 2 {with_red("2.000000")}\n12B sc12 2 {neutral}"
+      == "OK 2\n12A sc12 2 {values("2 1 1 0 0 0 1 1 1 1")}\n12B sc12 2 {neutral}"
     expect send("ann", "BALANCE sc12 1 3 1 1 0 0 0 1 12B") == "ERR stale 2"
   })
 }
@@ -192,11 +192,11 @@ test "a RENAME leaves the balances that other groups keep under either name" {
     expect send("dit", "ADD a x y\nBALANCE a 0 2 1 1 0 0 0 1 x") == "OK 0\nOK 1"
     expect send("dit", "BALANCE a 1 3 1 1 0 0 0 1 y\nREMOVE x\nREMOVE y") == "OK 2\nOK\nOK"
     expect send("dit", "ADD b x\nBALANCE b 0 4 1 1 0 0 0 1 x\nRENAME x y") == "OK 0\nOK 1\nOK 1"
-    expect send("ann", "GET y") == "OK 1\ny b 1 {with_red("4.000000")}"
+    expect send("ann", "GET y") == "OK 1\ny b 1 {values("4 1 1 0 0 0 1 1 1 1")}"
 
     expect send("dit", "REMOVE y\nADD a x y") == "OK\nOK 2"
     expect send("ann", "GET x y")
-      == "OK 2\nx a 2 {with_red("2.000000")}\ny a 2 {with_red("3.000000")}"
+      == "OK 2\nx a 2 {values("2 1 1 0 0 0 1 1 1 1")}\ny a 2 {values("3 1 1 0 0 0 1 1 1 1")}"
   })
 }
 
@@ -213,9 +213,9 @@ test "whatever fails, a shot has just one of its names, with its balance" {
     power_loss()
     start([])
 
-    renamed = ["12B {neutral}", "12C {with_red("2.000000")}"]
+    renamed = ["12B {neutral}", "12C {values("2 1 1 0 0 0 1 1 1 1")}"]
     was_saved = exported_shots() == renamed
-    expect was_saved or exported_shots() == ["12A {with_red("2.000000")}", "12B {neutral}"]
+    expect was_saved or exported_shots() == ["12A {values("2 1 1 0 0 0 1 1 1 1")}", "12B {neutral}"]
     if reply == "OK 1" { expect was_saved }
     if reply == "ERR not_saved" { expect not was_saved }
 
@@ -231,7 +231,7 @@ test "when two shots ask for one name at once, only one gets it, and a trim isn'
     replies = simulate(only: [], () => tasks.map_index(3, i => send("client-{i}", requests[i])))
     expect replies[2] == "OK 2"
 
-    (a, b) = (with_red("4.000000"), with_red("2.000000"))
+    (a, b) = (values("4 1 1 0 0 0 1 1 1 1"), values("2 1 1 0 0 0 1 1 1 1"))
     if replies[0] is "OK 1" | "OK 2" {
       expect replies[1] == "ERR taken new sc12"
       expect exported_shots() == ["12B {b}", "new {a}"]
@@ -254,7 +254,7 @@ test "a shot that's renamed as it's balanced has the balance just if that was ac
     )
     expect replies == ("OK 2", "OK 2") or replies == ("ERR no_shot 12A", "OK 1")
 
-    red = if replies.0 == "OK 2" { "3.000000" } else { "2.000000" }
-    expect exported_shots() == ["12B {neutral}", "new {with_red(red)}"]
+    red = if replies.0 == "OK 2" { "3" } else { "2" }
+    expect exported_shots() == ["12B {neutral}", "new {values("{red} 1 1 0 0 0 1 1 1 1")}"]
   })
 }

@@ -1,7 +1,7 @@
 // Putting shots in groups and taking them out, with ADD and REMOVE, and reading them with GET.
 import tasks
 import server/scenarios { power_loss, start }
-import ./helpers { neutral, nudge_red, receive, send, six, update, with_server }
+import ./helpers { neutral, neutral_balance, nudge_red, receive, send, update, values, with_server }
 
 with scenarios
 
@@ -34,7 +34,7 @@ test "an ADD that's refused partway adds nothing" {
   })
 }
 
-test "an ADD at the quota is refused for the first shot that can't join, and a repeat needs no room" {
+test "an ADD at the quota is refused for the first shot that can't join, and repeats take no room" {
   with_server(() => {
     expect send("dit", "ADD sc12 12A") == "OK 0"
     expect send("dit", "ADD big {List.filled_by(999, i => "s{i}").join(" ")}") == "OK 0"
@@ -54,7 +54,7 @@ test "a shot may have a group's name" {
     }
 
     expect send("dit", "GET sc12 sc12") == "OK 2\nsc12 same 0 {neutral}\nsc12 same 0 {neutral}"
-    expect send("dit", "SHOW sc12") == "OK 2\nsc12 0 {neutral}\n12A {six("1 1 1 0 0 0 1")}"
+    expect send("dit", "SHOW sc12") == "OK 2\nsc12 0 {neutral}\n12A {neutral_balance}"
   })
 }
 
@@ -77,6 +77,6 @@ test "a shot can be moved out of the wrong group, which keeps its version" {
     expect send("dit", "ADD sc13 13A") == "OK 0"
     expect send("dit", "GET 13A") == "OK 1\n13A sc13 0 {neutral}"
     expect send("dit", "ADD sc12 12A") == "OK 1"
-    expect receive("monitor") == update("sc12", 1, "1.500000", ["12A"])
+    expect receive("monitor") == update("sc12", 1, values("1.5 1 1 0 0 0 1 1 1 1"), ["12A"])
   })
 }

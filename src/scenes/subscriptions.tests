@@ -1,7 +1,7 @@
 // The updates that are pushed to a monitor.
 import tasks
 import server/scenarios { wait, write_bytes }
-import ./helpers { neutral, nudge_red, receive, send, update, with_red, with_server }
+import ./helpers { neutral, nudge_red, receive, send, update, values, with_server }
 
 with scenarios
 
@@ -9,12 +9,12 @@ test "a subscriber is sent its group at once, and again for each trim or new sho
   with_server(() => {
     for request in ["ADD sc12 12B", "ADD sc13 13A"] { expect send("dit", request) == "OK 0" }
     expect send("monitor", "SUBSCRIBE sc99") == "ERR no_group sc99"
-    expect send("monitor", "SUBSCRIBE sc12") == "OK\n{update("sc12", 0, "1.000000", ["12B"])}"
+    expect send("monitor", "SUBSCRIBE sc12") == "OK\n{update("sc12", 0, neutral, ["12B"])}"
 
     expect send("colorist", nudge_red("sc12", 0, "0.5")) == "OK 1"
-    expect receive("monitor") == update("sc12", 1, "1.500000", ["12B"])
+    expect receive("monitor") == update("sc12", 1, values("1.5 1 1 0 0 0 1 1 1 1"), ["12B"])
     expect send("dit", "ADD sc12 12A") == "OK 1"
-    expect receive("monitor") == update("sc12", 1, "1.500000", ["12A", "12B"])
+    expect receive("monitor") == update("sc12", 1, values("1.5 1 1 0 0 0 1 1 1 1"), ["12A", "12B"])
 
     // None of these changes the group.
     expect send("dit", "ADD sc12 12A") == "OK 1"
@@ -29,11 +29,11 @@ test "a subscriber stops showing a removed shot, though others remain" {
     expect send("dit", "ADD sc12 12A 12B") == "OK 0"
     expect send("monitor", "SUBSCRIBE sc12").starts_with("OK\n")
     expect send("dit", "REMOVE 12A") == "OK"
-    expect receive("monitor") == update("sc12", 0, "1.000000", ["12B"])
+    expect receive("monitor") == update("sc12", 0, neutral, ["12B"])
 
     // The group ends up with the same version and as many shots, but not the same ones.
     expect send("dit", "REMOVE 12B\nADD sc12 12C") == "OK\nOK 0"
-    expect receive("monitor").ends_with(update("sc12", 0, "1.000000", ["12C"]))
+    expect receive("monitor").ends_with(update("sc12", 0, neutral, ["12C"]))
   })
 }
 
@@ -44,11 +44,12 @@ test "a colorist can follow several groups while trimming, and stop following on
       expect send("ann", "SUBSCRIBE {group}").starts_with("OK\nUPDATE {group} 0 1\n")
     }
 
-    expect send("ann", nudge_red("a", 0, "1")) == "OK 1\n{update("a", 1, "2.000000", ["a1"])}"
+    expect send("ann", nudge_red("a", 0, "1"))
+      == "OK 1\n{update("a", 1, values("2 1 1 0 0 0 1 1 1 1"), ["a1"])}"
     expect send("ann", "UNSUBSCRIBE a") == "OK"
     expect send("bo", nudge_red("a", 1, "1")) == "OK 2"
     expect send("bo", nudge_red("b", 0, "2")) == "OK 1"
-    expect receive("ann") == update("b", 1, "3.000000", ["b1"])
+    expect receive("ann") == update("b", 1, values("3 1 1 0 0 0 1 1 1 1"), ["b1"])
   })
 }
 
@@ -56,11 +57,11 @@ test "subscribing again sends the update again, and doesn't double the later one
   with_server(() => {
     expect send("dit", "ADD sc12 12A") == "OK 0"
     for _ in 0..2 {
-      expect send("monitor", "SUBSCRIBE sc12") == "OK\n{update("sc12", 0, "1.000000", ["12A"])}"
+      expect send("monitor", "SUBSCRIBE sc12") == "OK\n{update("sc12", 0, neutral, ["12A"])}"
     }
 
     expect send("colorist", nudge_red("sc12", 0, "0.5")) == "OK 1"
-    expect receive("monitor") == update("sc12", 1, "1.500000", ["12A"])
+    expect receive("monitor") == update("sc12", 1, values("1.5 1 1 0 0 0 1 1 1 1"), ["12A"])
     expect send("monitor", "UNSUBSCRIBE sc12") == "OK"
     expect send("colorist", nudge_red("sc12", 1, "0.5")) == "OK 2"
     expect receive("monitor") == ""
@@ -84,7 +85,7 @@ test "requests that are sent all at once get their replies and updates in order"
       "12A sc12 0 {neutral}",
       "OK 1",
       "UPDATE sc12 1 1",
-      "12A sc12 1 {with_red("2.000000")}",
+      "12A sc12 1 {values("2 1 1 0 0 0 1 1 1 1")}",
       "OK",
       "OK 2",
     ]
@@ -100,10 +101,10 @@ test "a connection with 256 subscriptions can repeat one or swap one, but not ad
     expect send("monitor", subscribes.join("\n")).count("OK\nUPDATE") == 256
 
     expect send("monitor", "SUBSCRIBE g256") == "ERR full"
-    expect send("monitor", "SUBSCRIBE g7") == "OK\n{update("g7", 0, "1.000000", ["s7"])}"
+    expect send("monitor", "SUBSCRIBE g7") == "OK\n{update("g7", 0, neutral, ["s7"])}"
     expect send("other", "SUBSCRIBE g256").starts_with("OK\n")
     expect send("monitor", "UNSUBSCRIBE g7") == "OK"
-    expect send("monitor", "SUBSCRIBE g256") == "OK\n{update("g256", 0, "1.000000", ["s256"])}"
+    expect send("monitor", "SUBSCRIBE g256") == "OK\n{update("g256", 0, neutral, ["s256"])}"
   })
 }
 
@@ -117,16 +118,21 @@ test "a trim that lands as a monitor subscribes isn't missed" {
         () => send("colorist", nudge_red("sc12", 0, "0.5")),
       ),
     )
-    expect "{first}{receive("monitor")}".ends_with(update("sc12", 1, "1.500000", ["12A"]))
+    expect "{first}{receive("monitor")}".ends_with(
+      update("sc12", 1, values("1.5 1 1 0 0 0 1 1 1 1"), ["12A"])
+    )
   })
 }
+
+// The look at this version, if every trim has added 1 to the red slope.
+fn nudged_by_ones(version: Int) -> Text { values("{version + 1} 1 1 0 0 0 1 1 1 1") }
 
 test "while trims land, each reply and update shows one whole version" {
   with_server(() => {
     shots: List<Str> = ["12A", "12B", "12C"]
     expect send("dit", "ADD sc12 12A 12B 12C") == "OK 0"
     expect send("monitor", "SUBSCRIBE sc12").starts_with("OK\n")
-    updates = List.filled_by(3, version => update("sc12", version, "{version + 1}.000000", shots))
+    updates = List.filled_by(3, version => update("sc12", version, nudged_by_ones(version), shots))
     (confirmed, asked) = simulate(
       only: [],
       () => tasks.all(
@@ -152,7 +158,7 @@ test "a silent subscriber stays connected, and a silent colorist doesn't" {
     wait(3h)
     expect write_bytes("colorist", [], 1s).is_closed()
     expect send("back", nudge_red("sc12", 0, "0.5")) == "OK 1"
-    expect receive("monitor") == update("sc12", 1, "1.500000", ["12A"])
+    expect receive("monitor") == update("sc12", 1, values("1.5 1 1 0 0 0 1 1 1 1"), ["12A"])
   })
 }
 
@@ -165,11 +171,11 @@ test "a monitor that stops reading holds nobody up, and then skips to the latest
     names = shots.map(shot => shot[..])
     for seen in 0..8 {
       expect send("colorist", nudge_red("big", seen, "1")) == "OK {seen + 1}"
-      expect receive("live") == update("big", seen + 1, "{seen + 2}.000000", names)
+      expect receive("live") == update("big", seen + 1, nudged_by_ones(seen + 1), names)
     }
 
     backlog = receive("stuck")
     expect backlog.count("UPDATE") < 8
-    expect backlog.ends_with(update("big", 8, "9.000000", names))
+    expect backlog.ends_with(update("big", 8, nudged_by_ones(8), names))
   })
 }

@@ -1,7 +1,7 @@
 // Trimming a group's own look, with SET and NUDGE.
 import tasks
 import server/scenarios
-import ./helpers { neutral, nudge_red, send, with_red, with_server }
+import ./helpers { neutral, nudge_red, send, values, with_server }
 
 with scenarios
 
@@ -12,8 +12,7 @@ test "a trim reaches every shot of its group, even one that joins later, and no 
     expect send("colorist", "NUDGE sc12 1 -2 0 +1e-2 0 0 0 0 -1 0 9") == "OK 2"
     expect send("dit", "ADD sc12 12C") == "OK 2"
 
-    look =
-      "0.000000 1.200000 1.310000 -0.100000 -0.200000 -0.300000 0.700000 0.000000 0.900000 4.000000"
+    look = values("0 1.2 1.31 -0.1 -0.2 -0.3 0.7 0 0.9 4")
     expect send("monitor", "GET 12A 13A 12B 12C").lines() == [
       "OK 4",
       "12A sc12 2 {look}",
@@ -33,7 +32,7 @@ test "a trim that's refused changes nothing" {
     expect send("bo", "SET sc12 0 {neutral}") == "ERR stale 1"
     expect send("bo", nudge_red("sc12", 2, "0.5")) == "ERR stale 1"
     expect send("bo", nudge_red("sc99", 1, "0.5")) == "ERR no_group sc99"
-    expect send("bo", "SET sc12 1 {with_red("-0.1")}") == "ERR range"
+    expect send("bo", "SET sc12 1 -0.1 1 1 0 0 0 1 1 1 1") == "ERR range"
     expect send("bo", nudge_red("sc12", 1, "1e308")) == "ERR range"
     for number in ["nan", "inf", "1e999", "0,5"] {
       expect send("bo", nudge_red("sc12", 1, number)) == "ERR bad_number"
@@ -47,7 +46,7 @@ test "a trim that's refused changes nothing" {
       expect send("bo", request) == "ERR args"
     }
 
-    expect send("bo", "GET 12A") == "OK 1\n12A sc12 1 {with_red("1.250000")}"
+    expect send("bo", "GET 12A") == "OK 1\n12A sc12 1 {values("1.25 1 1 0 0 0 1 1 1 1")}"
   })
 }
 
@@ -60,7 +59,7 @@ test "when two colorists trim one version at once, one is told to redo it" {
     )
     expect replies.sorted() == ["ERR stale 1", "OK 1"]
 
-    slope = if replies[0] == "OK 1" { "1.100000" } else { "1.200000" }
-    expect send("monitor", "GET 12A") == "OK 1\n12A sc12 1 {with_red(slope)}"
+    red = if replies[0] == "OK 1" { "1.1" } else { "1.2" }
+    expect send("monitor", "GET 12A") == "OK 1\n12A sc12 1 {values("{red} 1 1 0 0 0 1 1 1 1")}"
   })
 }
