@@ -2,15 +2,19 @@
 import tasks
 import server/scenarios { send_sigterm, start }
 import ./helpers {
-  balance_and_trim_a_scene, exported_shots, match_a_camera, neutral, neutral_balance, nudge_red,
-  receive, send, subscribe_to_sc12, update, values, with_server,
+  exported_shots, neutral, neutral_balance, nudge_red, receive, send, set_up_three_cameras,
+  subscribe_to_sc12, update, values, with_server,
 }
 
 with scenarios
 
 test "a balance reaches just the shots that it names, and stays through a later trim" {
   with_server(() => {
-    match_a_camera()
+    expect send("dit", "ADD sc12 12A 12B 12C") == "OK 0"
+    expect send("ann", "SET sc12 0 1.2 1 0.8 0.01 0 -0.02 1 1 1.1 1.5") == "OK 1"
+    expect send("monitor", "SUBSCRIBE sc12").starts_with("OK\n")
+
+    expect send("ann", "BALANCE sc12 1 1.1 1 0.95 0.02 0 -0.01 0.9 12C 12B 12C") == "OK 2"
     expect receive("monitor").lines() == [
       "UPDATE sc12 2 3",
       "12A sc12 2 {values("1.2 1 0.8 0.01 0 -0.02 1 1 1.1 1.5")}",
@@ -29,10 +33,9 @@ test "a balance reaches just the shots that it names, and stays through a later 
 
 test "a BALANCE gets the first refusal that applies, and changes nothing" {
   with_server(() => {
-    match_a_camera()
-    expect send("ann", nudge_red("sc12", 2, "0.3")) == "OK 3"
+    set_up_three_cameras()
     expect send("dit", "ADD sc13 13A") == "OK 0"
-    expect receive("monitor").contains("UPDATE sc12 3 3")
+    expect send("monitor", "SUBSCRIBE sc12").starts_with("OK\nUPDATE sc12 3 3\n")
     reads = "GET 12A 12B 12C 13A\nSHOW sc12\nLOG sc12 0"
     before = send("post", reads)
 
@@ -57,7 +60,13 @@ test "a BALANCE gets the first refusal that applies, and changes nothing" {
 
 test "a shot's saturation stops at 4, and that doesn't wear its balance down" {
   with_server(() => {
-    balance_and_trim_a_scene()
+    expect send("dit", "ADD sc12 12A 12B 12C") == "OK 0"
+    expect send("ann", "SET sc12 0 1.2 1 0.8 0.01 0 -0.02 1 1 1.1 1.5") == "OK 1"
+    expect send("ann", "BALANCE sc12 1 1.1 1 0.95 0.02 0 -0.01 0.9 12C 12B 12C") == "OK 2"
+    expect send("ann", "BALANCE sc12 2 1 1 1 0 0 0 3 12C") == "OK 3"
+    expect send("ann", "GET 12C") == "OK 1\n12C sc12 3 {values("1.2 1 0.8 0.01 0 -0.02 1 1 1.1 4")}"
+
+    expect send("ann", "NUDGE sc12 3 0 0 0 0 0 0 0 0 0 -0.5") == "OK 4"
     reply = send("ann", "GET 12A 12B 12C")
     expect reply.lines()[1..].filter_map(line => line.words().last()).join(" ") == values("1 0.9 3")
   })
@@ -73,8 +82,8 @@ test "a BALANCE that changes no value still raises the version" {
 
 test "SHOW gives the group's own look, and the balance of each shot that's in it now" {
   with_server(() => {
-    balance_and_trim_a_scene()
-    own = "sc12 5 {values("1.5 1 0.8 0.01 0 -0.02 1 1 1.1 1")}"
+    set_up_three_cameras()
+    own = "sc12 3 {values("1.5 1 0.8 0.01 0 -0.02 1 1 1.1 1")}"
     a = "12A {neutral_balance}"
     b = "12B {values("1.1 1 0.95 0.02 0 -0.01 0.9")}"
     c = "12C {values("1 1 1 0 0 0 3")}"
@@ -93,17 +102,17 @@ test "SHOW gives the group's own look, and the balance of each shot that's in it
 
 test "a shot starts neutral in another group, and has its balance again when it comes back" {
   with_server(() => {
-    balance_and_trim_a_scene()
+    set_up_three_cameras()
     expect send("dit", "ADD sc13 13A\nREMOVE 12B\nADD sc13 12B") == "OK 0\nOK\nOK 0"
     expect send("dit", "GET 12B") == "OK 1\n12B sc13 0 {neutral}"
     expect send("dit", "BALANCE sc13 0 2 2 2 0 0 0 2 12B\nREMOVE 12B") == "OK 1\nOK"
-    expect send("dit", "BALANCE sc12 5 2 2 2 0 0 0 2 12B") == "ERR no_shot 12B"
+    expect send("dit", "BALANCE sc12 3 2 2 2 0 0 0 2 12B") == "ERR no_shot 12B"
 
     send_sigterm()
     start([])
-    expect send("later", "ADD sc12 12B") == "OK 5"
+    expect send("later", "ADD sc12 12B") == "OK 3"
     expect send("later", "GET 12B")
-      == "OK 1\n12B sc12 5 {values("1.65 1 0.76 0.04 0 -0.028 1 1 1.1 0.9")}"
+      == "OK 1\n12B sc12 3 {values("1.65 1 0.76 0.04 0 -0.028 1 1 1.1 0.9")}"
   })
 }
 

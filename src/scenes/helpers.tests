@@ -46,20 +46,13 @@ pub fn subscribe_to_sc12() {
   expect send("monitor", "SUBSCRIBE sc12") == "OK\n{update("sc12", 0, neutral, ["12A"])}"
 }
 
-pub fn match_a_camera() {
+// Leaves sc12 at version 3, with a different balance for each shot. Under the SET's look, 12B shows
+// 1.65 1 0.76 0.04 0 -0.028 1 1 1.1 0.9, and 12C has a saturation of 3.
+pub fn set_up_three_cameras() {
   expect send("dit", "ADD sc12 12A 12B 12C") == "OK 0"
-  expect send("ann", "SET sc12 0 1.2 1 0.8 0.01 0 -0.02 1 1 1.1 1.5") == "OK 1"
-  expect send("monitor", "SUBSCRIBE sc12").starts_with("OK\n")
-  expect send("ann", "BALANCE sc12 1 1.1 1 0.95 0.02 0 -0.01 0.9 12C 12B 12C") == "OK 2"
-}
-
-// This leaves sc12 at version 5, with a different balance for each shot.
-pub fn balance_and_trim_a_scene() {
-  match_a_camera()
-  expect send("ann", nudge_red("sc12", 2, "0.3")) == "OK 3"
-  expect send("ann", "BALANCE sc12 3 1 1 1 0 0 0 3 12C") == "OK 4"
-  expect send("ann", "GET 12C") == "OK 1\n12C sc12 4 {values("1.5 1 0.8 0.01 0 -0.02 1 1 1.1 4")}"
-  expect send("ann", "NUDGE sc12 4 0 0 0 0 0 0 0 0 0 -0.5") == "OK 5"
+  expect send("ann", "SET sc12 0 1.5 1 0.8 0.01 0 -0.02 1 1 1.1 1") == "OK 1"
+  expect send("ann", "BALANCE sc12 1 1.1 1 0.95 0.02 0 -0.01 0.9 12B") == "OK 2"
+  expect send("ann", "BALANCE sc12 2 1 1 1 0 0 0 3 12C") == "OK 3"
 }
 
 // Each exported shot's name and values, in the export's order.

@@ -2,39 +2,27 @@
 import tasks
 import server/scenarios { power_loss, send_sigterm, start, wait }
 import ./helpers {
-  balance_and_trim_a_scene, exported_shots, neutral, neutral_balance, nudge_red, receive, send,
-  values, with_server,
+  exported_shots, neutral, neutral_balance, nudge_red, receive, send, set_up_three_cameras, values,
+  with_server,
 }
 
 with scenarios
 
-// This leaves sc12 at version 5, as above, and sc13 with just 13A.
-fn set_up_two_scenes() {
-  balance_and_trim_a_scene()
-  expect send("dit", "ADD sc13 13A\nREMOVE 12B\nADD sc13 12B") == "OK 0\nOK\nOK 0"
-  expect send("dit", "REMOVE 12B\nADD sc12 12B") == "OK\nOK 5"
-  expect send("ann", "SET sc13 0 1000000 0.333333 1 0 0 0 1 1 1 1") == "OK 1"
-  expect send("ann", "BALANCE sc13 1 10.0000004 0.333333 0 -1 -0.000001 0 1 13A") == "OK 2"
-  expect receive("monitor").contains("UPDATE sc12 5 3")
-}
-
-// This goes on to version 6, with 12B renamed.
-fn rename_and_trim() {
-  set_up_two_scenes()
-  expect send("dit", "RENAME 12B B002C014") == "OK 5"
-  expect send("ann", nudge_red("sc12", 5, "0.5")) == "OK 6"
-}
-
 test "a renamed shot keeps its values, and takes its new name's place in the order" {
   with_server(() => {
-    set_up_two_scenes()
-    expect send("dit", "RENAME 12B B002C014") == "OK 5"
+    set_up_three_cameras()
+    expect send("dit", "ADD sc13 13A") == "OK 0"
+    expect send("ann", "SET sc13 0 1000000 0.333333 1 0 0 0 1 1 1 1") == "OK 1"
+    expect send("ann", "BALANCE sc13 1 10.0000004 0.333333 0 -1 -0.000001 0 1 13A") == "OK 2"
+    expect send("monitor", "SUBSCRIBE sc12").starts_with("OK\n")
+
+    expect send("dit", "RENAME 12B B002C014") == "OK 3"
 
     a = values("1.5 1 0.8 0.01 0 -0.02 1 1 1.1 1")
     b = values("1.65 1 0.76 0.04 0 -0.028 1 1 1.1 0.9")
     c = values("1.5 1 0.8 0.01 0 -0.02 1 1 1.1 3")
     expect receive("monitor").lines()
-      == ["UPDATE sc12 5 3", "12A sc12 5 {a}", "12C sc12 5 {c}", "B002C014 sc12 5 {b}"]
+      == ["UPDATE sc12 3 3", "12A sc12 3 {a}", "12C sc12 3 {c}", "B002C014 sc12 3 {b}"]
     expect send("ann", "GET 12B") == "ERR no_shot 12B"
 
     other = values("10000000 0.111111 0 -1000000 0 0 1 1 1 1")
@@ -42,29 +30,45 @@ test "a renamed shot keeps its values, and takes its new name's place in the ord
   })
 }
 
+test "a shot that has been in another group and come back keeps its values when it's renamed" {
+  with_server(() => {
+    set_up_three_cameras()
+    expect send("dit", "REMOVE 12B\nADD sc13 12B") == "OK\nOK 0"
+    expect send("dit", "REMOVE 12B\nADD sc12 12B") == "OK\nOK 3"
+
+    expect send("dit", "RENAME 12B B002C014") == "OK 3"
+    expect send("ann", "GET B002C014")
+      == "OK 1\nB002C014 sc12 3 {values("1.65 1 0.76 0.04 0 -0.028 1 1 1.1 0.9")}"
+  })
+}
+
 test "the colorist carries on from the same version, and the log keeps the old name" {
   with_server(() => {
-    rename_and_trim()
+    set_up_three_cameras()
+    expect send("dit", "RENAME 12B B002C014") == "OK 3"
+    expect send("ann", nudge_red("sc12", 3, "0.5")) == "OK 4"
+
     expect send("ann", "GET B002C014")
-      == "OK 1\nB002C014 sc12 6 {values("2.2 1 0.76 0.05 0 -0.028 1 1 1.1 0.9")}"
+      == "OK 1\nB002C014 sc12 4 {values("2.2 1 0.76 0.05 0 -0.028 1 1 1.1 0.9")}"
     expect send("ann", "SHOW sc12").lines() == [
       "OK 4",
-      "sc12 6 {values("2 1 0.8 0.01 0 -0.02 1 1 1.1 1")}",
+      "sc12 4 {values("2 1 0.8 0.01 0 -0.02 1 1 1.1 1")}",
       "12A {neutral_balance}",
       "12C {values("1 1 1 0 0 0 3")}",
       "B002C014 {values("1.1 1 0.95 0.02 0 -0.01 0.9")}",
     ]
 
     log = send("ann", "LOG sc12 1")
-    expect log.starts_with("OK 5\n") and log.lines()[1].ends_with(" 12B 12C")
-    expect log.lines()[1..].map(line => line.cut(' ').0) == ["2", "3", "4", "5", "6"]
+    expect log.starts_with("OK 3\n") and log.lines()[1].ends_with(" 12B")
+    expect log.lines()[1..].map(line => line.cut(' ').0) == ["2", "3", "4"]
   })
 }
 
 test "a RENAME gets the first refusal that applies, and changes nothing" {
   with_server(() => {
-    rename_and_trim()
-    expect receive("monitor").contains("UPDATE sc12 6 3")
+    set_up_three_cameras()
+    expect send("dit", "ADD sc13 13A") == "OK 0"
+    expect send("monitor", "SUBSCRIBE sc12").starts_with("OK\nUPDATE sc12 3 3\n")
     reads = "SHOW sc12\nSHOW sc13\nLOG sc12 0\nEXPORT"
     before = send("post", reads)
 
@@ -90,20 +94,22 @@ test "a RENAME gets the first refusal that applies, and changes nothing" {
 
 test "a shot can take a removed shot's name, and its own old name is left as if removed" {
   with_server(() => {
-    rename_and_trim()
+    set_up_three_cameras()
+    expect send("dit", "RENAME 12B B002C014") == "OK 3"
+    expect send("ann", nudge_red("sc12", 3, "0.5")) == "OK 4"
     expect send("dit", "REMOVE 12C") == "OK"
-    expect send("ann", "NUDGE sc12 6 0 0 0 0 0 0 0 0 0 0.2") == "OK 7"
-    expect send("dit", "RENAME 12A 12C") == "OK 7"
+    expect send("ann", "NUDGE sc12 4 0 0 0 0 0 0 0 0 0 0.2") == "OK 5"
+    expect send("dit", "RENAME 12A 12C") == "OK 5"
 
-    matched = "sc12 7 {values("2.2 1 0.76 0.05 0 -0.028 1 1 1.1 1.08")}"
-    both = "OK 2\n12C sc12 7 {values("2 1 0.8 0.01 0 -0.02 1 1 1.1 1.2")}\nB002C014 {matched}"
+    matched = "sc12 5 {values("2.2 1 0.76 0.05 0 -0.028 1 1 1.1 1.08")}"
+    both = "OK 2\n12C sc12 5 {values("2 1 0.8 0.01 0 -0.02 1 1 1.1 1.2")}\nB002C014 {matched}"
     expect send("ann", "GET 12C B002C014") == both
     send_sigterm()
     start([])
     expect send("later", "GET 12C B002C014") == both
     expect send("later", "GET 12A") == "ERR no_shot 12A"
 
-    expect send("later", "ADD sc12 12B") == "OK 7"
+    expect send("later", "ADD sc12 12B") == "OK 5"
     expect send("later", "GET 12B") == "OK 1\n12B {matched}"
     expect send("later", "GET 12C B002C014") == both
   })
@@ -123,10 +129,10 @@ test "a shot in a full group can be renamed" {
 
 test "a name that had other values at this version is refused until a trim, even after a restart" {
   with_server(() => {
-    set_up_two_scenes()
+    set_up_three_cameras()
     freed = each("12A", "12C")  // One has never been balanced.
     expect send("dit", each("REMOVE {freed}", "RENAME {freed} other")).starts_with("OK")
-    expect send("dit", "ADD sc13 {freed}\nREMOVE {freed}") == "OK 2\nOK"
+    expect send("dit", "ADD sc13 {freed}\nREMOVE {freed}") == "OK 0\nOK"
     power_loss()
     start([])
 
@@ -134,23 +140,23 @@ test "a name that had other values at this version is refused until a trim, even
     expect send("later", "RENAME 12B {freed}") == "ERR recently_used {freed} sc12"
     expect exported_shots() == before
 
-    expect send("later", nudge_red("sc12", 5, "0")) == "OK 6"
-    expect send("later", "RENAME 12B {freed}") == "OK 6"
+    expect send("later", nudge_red("sc12", 3, "0")) == "OK 4"
+    expect send("later", "RENAME 12B {freed}") == "OK 4"
     expect send("later", "GET {freed}")
-      == "OK 1\n{freed} sc12 6 {values("1.65 1 0.76 0.04 0 -0.028 1 1 1.1 0.9")}"
+      == "OK 1\n{freed} sc12 4 {values("1.65 1 0.76 0.04 0 -0.028 1 1 1.1 0.9")}"
   })
 }
 
 test "a name can be used again at once, if it will show the values that it had" {
   with_server(() => {
-    set_up_two_scenes()
+    set_up_three_cameras()
     before = exported_shots()
-    expect send("dit", "RENAME 12B typo\nRENAME typo 12B") == "OK 5\nOK 5"
+    expect send("dit", "RENAME 12B typo\nRENAME typo 12B") == "OK 3\nOK 3"
     expect exported_shots() == before
 
     // With no saturation, 12A and 12C look alike, though their balances differ.
-    expect send("ann", "NUDGE sc12 5 0 0 0 0 0 0 0 0 0 -1") == "OK 6"
-    expect send("dit", "REMOVE 12A\nRENAME 12C 12A") == "OK\nOK 6"
+    expect send("ann", "NUDGE sc12 3 0 0 0 0 0 0 0 0 0 -1") == "OK 4"
+    expect send("dit", "REMOVE 12A\nRENAME 12C 12A") == "OK\nOK 4"
     expect send("ann", "SHOW sc12").contains("\n12A {values("1 1 1 0 0 0 3")}\n")
   })
 }

@@ -1,6 +1,6 @@
 // Listing a group's trims, with LOG.
 import server/scenarios { power_loss, start, wait }
-import ./helpers { balance_and_trim_a_scene, nudge_red, send, values, with_server }
+import ./helpers { nudge_red, send, values, with_server }
 
 with scenarios
 
@@ -31,7 +31,13 @@ test "the log has each of a group's accepted trims, with its time and the look t
 
 test "the log lists a BALANCE among the other trims, with its shots once each in byte order" {
   with_server(() => {
-    balance_and_trim_a_scene()
+    expect send("dit", "ADD sc12 12A 12B 12C") == "OK 0"
+    expect send("ann", "SET sc12 0 1.2 1 0.8 0.01 0 -0.02 1 1 1.1 1.5") == "OK 1"
+    expect send("ann", "BALANCE sc12 1 1.1 1 0.95 0.02 0 -0.01 0.9 12C 12B 12C") == "OK 2"
+    expect send("ann", nudge_red("sc12", 2, "0.3")) == "OK 3"
+    expect send("ann", "BALANCE sc12 3 1 1 1 0 0 0 3 12C") == "OK 4"
+    expect send("ann", "NUDGE sc12 4 0 0 0 0 0 0 0 0 0 -0.5") == "OK 5"
+
     power_loss()
     start([])
     reply = send("post", "LOG sc12 1")
