@@ -2,10 +2,10 @@
 // plain model. The model keeps a look and a version for every shot. It counts in whole tenths, and
 // in hundredths once a balance has been applied.
 import server/scenarios { close, power_loss, start, write_bytes }
-import ./main
 import ./names { Name }
 import ./protocol { Request, parse }
 import ./replies
+import ./scenes/helpers { with_server }
 import ./state { State }
 
 type GroupName = a | b
@@ -313,10 +313,11 @@ fn upgrade(edit saved: State, edit model: Model) {
   model.older_groups = Set.of(model.groups.keys())
 }
 
-fn expect_model_agrees(steps: [Step], upgrade_at: Int = 0) {
+// With `upgrade_at`, the steps before that one are taken by a build from before RENAME.
+fn expect_model_agrees(steps: [Step], upgrade_at: Size? = none) {
   var saved = State.new(), model = Model {}
   for at, step in steps {
-    if at == upgrade_at { upgrade(edit saved, edit model) }
+    if upgrade_at == at { upgrade(edit saved, edit model) }
     (request, reply) = model.take_step(step)
     expect run(edit saved, request) == reply
     for (read, expected) in model.reads() {
@@ -336,10 +337,10 @@ test "replies agree with a model that keeps a look for each shot" (steps: List<S
 
 // This doesn't use the model's replies. The harm would be a monitor that keeps a shot's values
 // until its version moves, and is left showing the wrong ones.
-fn expect_values_are_stable(steps: [Step], upgrade_at: Int = 0) {
+fn expect_values_are_stable(steps: [Step], upgrade_at: Size? = none) {
   var saved = State.new(), model = Model {}, first_lines = Map<Text, Text>()
   for at, step in steps {
-    if at == upgrade_at { upgrade(edit saved, edit model) }
+    if upgrade_at == at { upgrade(edit saved, edit model) }
     _ = run(edit saved, model.take_step(step).0)
     for shot in ShotName.all {
       reply = run(edit saved, "GET {shot.name}")
@@ -371,21 +372,40 @@ fn shuffled_scene(shuffles: [Shuffle]) -> List<Step> {
   [Step.add_two(:a, :x, :y), :balance(:a, :current, warm, :x, none)] + shuffles.map(it => it.step())
 }
 
-test "both of those hold as a balanced scene's names are shuffled" (shuffles: List<Shuffle>) {
-  steps = shuffled_scene(shuffles)
-  expect_values_are_stable(steps)
-  expect_model_agrees(steps)
+test "replies agree with the model as a balanced scene's names are shuffled" (
+  shuffles: List<Shuffle>,
+) {
+  expect_model_agrees(shuffled_scene(shuffles))
 }
 
-test "both of those hold on a day that a build from before RENAME began" (
+test "no name shows two sets of values at one version as a balanced scene's names are shuffled" (
+  shuffles: List<Shuffle>,
+) {
+  expect_values_are_stable(shuffled_scene(shuffles))
+}
+
+// Returns the steps of a day that a build from before RENAME began, and how many that build took.
+// Today's build starts with each possible rename in turn.
+fn upgraded_day(earlier: [Shuffle], later: [Shuffle]) -> (List<Step>, Size) {
+  older_steps = shuffled_scene(earlier.filter(it => it is not :rename(_, _)))
+  first_rename = Step.rename(each(ShotName.all), each(ShotName.all))
+  (older_steps + [first_rename] + later.map(it => it.step()), older_steps.size)
+}
+
+test "replies agree with the model on a day that a build from before RENAME began" (
   earlier: FewShuffles,
   later: FewShuffles,
 ) {
-  older_steps = shuffled_scene(earlier.filter(it => it is not :rename(_, _)))
-  first_rename = Step.rename(each(ShotName.all), each(ShotName.all))
-  steps = older_steps + [first_rename] + later.map(it => it.step())
-  expect_values_are_stable(steps, upgrade_at: older_steps.size)
-  expect_model_agrees(steps, upgrade_at: older_steps.size)
+  (steps, upgrade_at) = upgraded_day(earlier, later)
+  expect_model_agrees(steps, upgrade_at)
+}
+
+test "no name shows two sets of values at one version on a day that an older build began" (
+  earlier: FewShuffles,
+  later: FewShuffles,
+) {
+  (steps, upgrade_at) = upgraded_day(earlier, later)
+  expect_values_are_stable(steps, upgrade_at)
 }
 
 // ## The whole server, with a monitor that subscribes and a power supply that fails
@@ -410,7 +430,7 @@ fn expect_step(edit model: Model, step: Step, followed: Set<GroupName>) {
 }
 
 test "the server and its pushed updates agree with the model" (events: Events) with scenarios {
-  scenarios.run(main.main, settings: ["--listen", "127.0.0.1:8090"], () => {
+  with_server(() => {
     var model = Model {}, followed = Set<GroupName>()
     for event in [Event.request(:add_two(:a, :y, :x)), :subscribe(:a)] + events {
       match event {
