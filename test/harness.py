@@ -1,5 +1,6 @@
 # Runs the built server, and talks to it. The test runner sets PROGRAM and PORT.
 import os
+import re
 import signal
 import socket
 import subprocess
@@ -80,6 +81,13 @@ def expect(actual, expected):
 def values(numbers):
     """Writes each of these numbers with six decimals, as a reply does."""
     return " ".join(f"{Decimal(number):.6f}" for number in numbers.split())
+
+
+def readme_example():
+    """Returns the language and the text of each block of code under README.md's "Running a day"."""
+    readme = (TEST_FOLDER.parent / "README.md").read_text()
+    section = readme.split("\n## Running a day\n")[1].split("\n## ")[0]
+    return re.findall(r"```(\w+)\n(.*?)```", section, re.DOTALL)
 
 
 def exported_shots(lines):

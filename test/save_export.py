@@ -5,10 +5,9 @@ import socket
 import subprocess
 from pathlib import Path
 
-from harness import PORT, TEST_FOLDER, Client, expect, running_server
+from harness import PORT, Client, expect, readme_example, running_server
 
-README = TEST_FOLDER.parent / "README.md"
-COMMANDS = README.read_text().split("To save the day's looks, in bash:")[1].split("\n\n")[1]
+_, COMMANDS = readme_example()[-1]
 SAVED = Path("day-01.ccc")
 EARLIER = "the export from lunchtime\n"
 
